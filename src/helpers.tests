@@ -1,6 +1,6 @@
 // What the tests of several modules share.
 import time
-import ./label { Product }
+import ./label { Code, Id, Product }
 
 pub const fields_csv = """
   identifier,meaning,min_length,max_length
@@ -13,7 +13,38 @@ pub const fields_csv = """
   """
 
 pub const pack_gtin = "06118000000013"
+pub const case_gtin = "16118000000010"
 
 pub fn date(text: Str) -> time.Date { time.Date.parse(text) else panic("not a date") }
 
 pub fn product(gtin: Str) -> Product { Product.parse(gtin) else panic("not a GTIN") }
+
+pub fn pack_id(serial: Code) -> Id { Id { product: product(pack_gtin), serial } }
+
+pub fn case_id(serial: Code) -> Id { Id { product: product(case_gtin), serial } }
+
+pub const stock_header = "product,serial,batch,expiry,holds,case_product,case_serial\n"
+
+// These return a row of stock.csv. `inside` is the serial number of a case, or is empty.
+pub fn pack_row(
+  serial: Str,
+  inside: Str = "",
+  batch: Str = "B1",
+  expiry: Str = "2029-12-31",
+) -> Text {
+  "{pack_gtin},{serial},{batch},{expiry},0,{case_cells(inside)}\n"
+}
+
+pub fn case_row(
+  serial: Str,
+  holds: Int,
+  inside: Str = "",
+  batch: Str = "B1",
+  expiry: Str = "2029-12-31",
+) -> Text {
+  "{case_gtin},{serial},{batch},{expiry},{holds},{case_cells(inside)}\n"
+}
+
+fn case_cells(serial: Str) -> Text {
+  if serial.is_empty() { "," } else { "{case_gtin},{serial}" }
+}

@@ -1,0 +1,124 @@
+// The stock record: every pack and case, and what's sealed inside what.
+import csv
+import time
+import ./label { Code, Id, Label, Product }
+
+// One row of the stock record. `holds` is how many packs or cases belong directly inside this one,
+// which is 0 for a pack.
+pub data Entry { label: Label, holds: Size, inside: Id? }
+
+// An entry in its Carton. `parent` is the position there of the case around it, and
+// `recorded_inside` counts the items that have this one as their parent.
+pub data Item { entry: Entry, parent: Size, recorded_inside: Size = 0 }
+
+// A pack or case that's inside no other, followed by all that it contains at any depth. Each item
+// comes after its parent, so one loop can follow any nesting, with no recursion.
+pub type Carton { pub readonly items: List<Item> }
+
+fn Carton.new(take entry: Entry) -> Carton { Carton { items: [Item { entry, parent: 0 }] } }
+
+fn Carton.add(edit self, take entry: Entry, parent: Size) {
+  @items[parent].recorded_inside += 1
+  @items.push(Item { entry, parent })
+}
+
+data Place { carton: Size, position: Size }
+
+pub type Stock { cartons: List<Carton> = [], places: Map<Id, Place> = Map() }
+
+pub fn Stock.entry(self, id: Id) -> read Entry? {
+  place = try @places.get(id)
+  @cartons[place.carton].items[place.position].entry
+}
+
+// Returns the outermost carton that `id` is part of, which may be itself.
+pub fn Stock.carton_of(self, id: Id) -> read Carton? { @cartons[(try @places.get(id)).carton] }
+
+pub type StockError = repeated(Id) | no_such_case(Id) | inside_itself(Id) | half_a_case(Id)
+
+pub StockError is Shown {
+  fn text(self) -> Text {
+    match self {
+      :repeated(id) => "{id} is listed twice"
+      :no_such_case(id) => "the case {id} has contents, but isn't listed"
+      :inside_itself(id) => "the case {id} is inside itself"
+      :half_a_case(id) => "{id} needs both case_product and case_serial, or neither"
+    }
+  }
+}
+
+// The case around `entry` has to be added first.
+fn Stock.add(edit self, entry: Entry) fails StockError {
+  id = entry.label.id
+  if @places.has(id) { fail :repeated(id) }
+  if entry.inside is some(case_id) {
+    Place { carton, position } = @places.get(case_id) else fail :no_such_case(case_id)
+    @places[id] = Place { carton, position: @cartons[carton].items.size }
+    @cartons[carton].add(entry, position)
+  } else {
+    @places[id] = Place { carton: @cartons.size, position: 0 }
+    @cartons.push(Carton.new(entry))
+  }
+}
+
+// The entries may be in any order.
+pub fn Stock.of(entries: [Entry]) -> Stock fails StockError {
+  rows = row_of_each_id(entries)
+  var stock = Stock {}
+  for row, _ in entries {
+    for missing in reverse missing_rows(stock, entries, rows, row) { stock.add(entries[missing]) }
+  }
+
+  stock
+}
+
+fn row_of_each_id(entries: [Entry]) -> Map<Id, Size> fails StockError {
+  var rows = Map<Id, Size>()
+  for row, entry in entries {
+    if rows.has(entry.label.id) { fail :repeated(entry.label.id) }
+    rows[entry.label.id] = row
+  }
+
+  rows
+}
+
+// Returns `first` and the rows of the cases around it, working outward, up to the first that's
+// already in `stock`.
+fn missing_rows(stock: Stock, entries: [Entry], rows: Map<Id, Size>, first: Size) -> List<Size>
+    fails StockError {
+  var missing = List<Size>(), row = first
+  while not stock.places.has(entries[row].label.id) {
+    if missing.size == entries.size { fail :inside_itself(entries[row].label.id) }
+    missing.push(row)
+    case_id = entries[row].inside else break
+    row = rows.get(case_id) else fail :no_such_case(case_id)
+  }
+
+  missing
+}
+
+data Row is csv.Csv {
+  product: Product,
+  serial: Code,
+  batch: Code,
+  expiry: time.Date,
+  holds: Size,
+  case_product: Product?,
+  case_serial: Code?,
+}
+
+fn Row.entry(self) -> Entry fails StockError {
+  id = Id { product: @product, serial: @serial }
+  inside: Id? = match (@case_product, @case_serial) {
+    (some(product), some(serial)) => Id { product, serial }
+    (none, none) => none
+    else => fail :half_a_case(id)
+  }
+
+  Entry { label: Label { id, batch: @batch, expiry: @expiry }, holds: @holds, inside }
+}
+
+pub fn Stock.parse(text: Str) -> Stock {
+  entries = csv.decode<Row>(text, ',').map(row => row.entry())
+  Stock.of(entries)
+}
