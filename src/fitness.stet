@@ -1,0 +1,25 @@
+// Whether what one label describes is fit to send to a customer.
+import time
+import ./customers { Days }
+import ./label { Label }
+import ./recalls { Recalls }
+
+pub table Fault | word: Str     | severity: Int {
+  short_dated   | "short-dated" | 1
+  expired       | "expired"     | 2
+  recalled      | "recalled"    | 3
+}
+
+// All that a label is judged by, in one scan.
+pub data Criteria { recalls: read Recalls, today: time.Date, min_shelf_life: Days }
+
+pub fn Criteria.fault_of(self, label: Label) -> Fault? {
+  if @recalls.covers(label) { return :recalled }
+  days_left = time.days_between(@today, label.expiry)
+  if days_left < 0 { :expired } else if days_left < @min_shelf_life { :short_dated } else { none }
+}
+
+// A short-dated pack can go back on the shelf, so that fault must never hide a worse one.
+pub fn worse(first: Fault?, second: Fault?) -> Fault? {
+  if (first?.severity else 0) >= (second?.severity else 0) { first } else { second }
+}

@@ -1,0 +1,34 @@
+import ./helpers { date, pack_gtin, pack_id }
+import ./label { Code }
+
+fn fault(expiry: Str, min_shelf_life: Days, batch: Code = "B1") -> Fault? {
+  recalls = Recalls.parse("product,batch\n{pack_gtin},BAD")
+  criteria = Criteria { recalls, today: date("2027-03-01"), min_shelf_life }
+  criteria.fault_of(Label { id: pack_id("1"), batch, expiry: date(expiry) })
+}
+
+test "a pack is good through the day that it expires" {
+  expect fault("2027-03-01", 0) is none
+  expect fault("2027-02-28", each(0, 180)) == :expired
+}
+
+test "exactly the customer's minimum is enough" {
+  expect fault("2027-08-28", 180) is none
+  expect fault("2027-08-27", 180) == :short_dated
+}
+
+test "the ends of the calendar and a huge minimum are judged like any other" {
+  expect fault("9999-12-31", 180) is none
+  expect fault("0001-01-01", 180) == :expired
+  expect fault("9999-12-31", Int.max_value()) == :short_dated
+}
+
+test "a recall is reported whatever the date" {
+  expect fault(each("2020-01-01", "2027-03-02", "2030-01-01"), 180, batch: "BAD") == :recalled
+}
+
+test "the worse of two faults is the same either way round" (first: Fault?, second: Fault?) {
+  expect worse(first, second) == worse(second, first)
+  expect worse(first, none) == first
+  expect worse(first, :recalled) == :recalled
+}

@@ -1,0 +1,28 @@
+// The products and batches that have been recalled.
+import csv
+import ./label { Code, Label, Product }
+
+// A recall with no batch is of every batch.
+pub data Recall is csv.Csv { product: Product, batch: Code? }
+
+// Batches are kept in upper case, since a recall is typed in from a notice and mustn't miss because
+// of how it was typed.
+pub type Recalls { products: Set<Product> = Set(), batches: Set<(Product, Text)> = Set() }
+
+pub fn Recalls.of(list: [Recall]) -> Recalls {
+  var recalls = Recalls {}
+  for recall in list {
+    match recall.batch {
+      some(batch) => recalls.batches.add((recall.product, batch.upper_ascii()))
+      none => recalls.products.add(recall.product)
+    }
+  }
+
+  recalls
+}
+
+pub fn Recalls.parse(text: Str) -> Recalls { Recalls.of(csv.decode<Recall>(text, ',')) }
+
+pub fn Recalls.covers(self, label: Label) -> Bool {
+  @products.has(label.id.product) or @batches.has((label.id.product, label.batch.upper_ascii()))
+}

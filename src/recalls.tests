@@ -1,0 +1,31 @@
+import ./helpers { case_gtin, case_id, date, pack_gtin, pack_id }
+import ./label { Id }
+
+fn is_recalled(rows: Str, id: Id, batch: Code) -> Bool {
+  Recalls.parse("product,batch\n{rows}").covers(Label { id, batch, expiry: date("2029-12-31") })
+}
+
+test "a recall is of one batch of one product" {
+  expect is_recalled("{pack_gtin},B1", pack_id("1"), "B1")
+  expect not is_recalled("{pack_gtin},B1", pack_id("1"), "B11")
+  expect not is_recalled("{pack_gtin},B1", case_id("1"), "B1")
+  expect not is_recalled("", pack_id("1"), "B1")
+}
+
+test "a recall with no batch is of the whole product" {
+  expect is_recalled("{case_gtin},", case_id("1"), "anything")
+  expect not is_recalled("{case_gtin},", pack_id("1"), "anything")
+}
+
+test "a recall matches in either case, and with a 13-digit product" {
+  expect is_recalled("{pack_gtin[1..]},{each("ab1", "AB1")}", pack_id("1"), each("aB1", "AB1"))
+}
+
+test "a recall that would silently match nothing is refused" {
+  row = each("06118000000014,B1", "6.118E+12,B1", ",B1", "{pack_gtin}, B1", "{pack_gtin},B1 ")
+  expect Recalls.parse("product,batch\n{row}") fails csv.RecordError { line: 2, .. }
+}
+
+test "a file that's empty or lacks its header doesn't mean that nothing is recalled" {
+  expect Recalls.parse(each("", "\n", "product,lot\n", "{pack_gtin},B1\n")) fails _
+}
