@@ -6,25 +6,46 @@ import io
 import net
 import serving
 import tasks
-import ./customers { Customers }
-import ./protocol { Request }
+import time
+import tzdata
+import zone
+import ./barcode
+import ./fitness { Criteria }
+import ./protocol { Request, Scan }
+import ./records { Records }
+import ./verdict { Verdict }
+
+// A day begins and ends by the warehouse's clocks, however the machine is set up.
+const morocco: zone.Zone = tzdata.load("Africa/Casablanca") else panic("tzdata has every zone")
 
 data Options is cli.Cli {
   listen: net.Address,  // where scanners send their datagrams
   records: cli.File,    // the folder of CSV files
 }
 
-fn answer(customers: Customers, request: Request) -> Text {
-  scan = request.scan else return "HOLD {request.tag} bad-request\n"
-  if customers.min_shelf_life_of(scan.customer) is none {
-    return "HOLD {request.tag} unknown-customer\n"
+fn date_in_morocco(moment: Moment) -> time.Date { morocco.to_local(moment).date }
+
+fn judge_scan(records: Records, scan: Scan, today: time.Date) -> Verdict {
+  min_shelf_life =
+    records.customers.min_shelf_life_of(scan.customer) else return :hold(:unknown_customer)
+  scanned = barcode.parse(records.fields, scan.barcode, today) catch e {
+    return :hold(:unreadable(e))
   }
 
-  "HOLD {request.tag} not-in-stock\n"
+  verdict.judge(records.stock, scanned, Criteria {
+    recalls: records.recalls,
+    today,
+    min_shelf_life,
+  })
+}
+
+fn answer(records: Records, request: Request) -> Text {
+  scan = request.scan else return protocol.reply(request.tag, :hold(:bad_request))
+  protocol.reply(request.tag, judge_scan(records, scan, date_in_morocco(Clock.now())))
 }
 
 // Answers scans in the order that they arrive, until it's canceled or the socket fails.
-fn serve(socket: net.Socket, customers: Customers) {
+fn serve(socket: net.Socket, records: Records) {
   loop {
     var datagram = List<u8>()
     match Udp.receive(socket, edit datagram, protocol.max_request_size) {
@@ -32,7 +53,7 @@ fn serve(socket: net.Socket, customers: Customers) {
         request = protocol.parse_request(datagram) else continue
 
         // A scanner that gets no reply sends its scan again.
-        _ = Udp.reply(socket, sender, answer(customers, request))
+        _ = Udp.reply(socket, sender, answer(records, request))
       }
       :refused | :timed_out => {}
       :closed | :canceled | :malformed => return
@@ -43,16 +64,14 @@ fn serve(socket: net.Socket, customers: Customers) {
 // The exit code is 0 after SIGTERM, 2 for a bad option or bad records, and otherwise 1.
 fn main() -> u8 {
   options = cli.read<Options>("carton-scan") catch e { return cli.report(e) }
-  customers = Customers.parse(io.read_text("{options.records.path()}/customers.csv")) catch e {
-    return io.report(2, "customers.csv: {e}")
-  }
+  loaded = records.load(options.records.path()) catch e { return io.report(2, "{e}") }
 
   _serving = serving.begin()
   socket = net.listen_udp(options.listen.host, options.listen.port)
   Console.line("listening on {options.listen}")
   was_told_to_stop = tasks.cancel_when(
     () => {
-      serve(socket, customers)
+      serve(socket, loaded)
       tasks.is_canceled()
     },
     () => { _ = Signal.wait_for_term() },

@@ -1,15 +1,42 @@
 // These tests run the real main on a simulated disk, network and clock.
-import server/scenarios { checkpoint, run_command, send_sigterm, udp_connect_to, write_bytes }
+import tasks
+import server/scenarios {
+  checkpoint, move_clock, run_command, send_sigterm, udp_connect_to, write_bytes,
+}
+import ./helpers { case_gtin, case_row, fields_csv, pack_gtin, pack_row, stock_header }
 
 with scenarios
 
 const customers_csv = "customer,min_shelf_life_days\n1001,0\n1002,180\n"
+const recalls_csv = "product,batch\n{pack_gtin},BAD\n"
+
+// A scenario begins on 2027-03-01, just after 09:00 UTC.
+fn stock_csv() -> Text {
+  rows: List<Text> = [
+    case_row("sound", 1),
+    pack_row("p1", inside: "sound"),
+    case_row("mixed", 2),
+    pack_row("p2", inside: "mixed", expiry: "2027-04-30"),
+    case_row("inner", 2, inside: "mixed"),
+    pack_row("p3", inside: "inner"),
+    pack_row("p4", inside: "inner", batch: "BAD"),
+    case_row("summer", 1),
+    pack_row("p5", inside: "summer", expiry: "2027-06-30"),
+    case_row("unlisted", 24),
+  ]
+  stock_header + rows.join("")
+}
 
 fn with_server(scenario: fn()) {
   scenarios.run(
     main,
     settings: ["--listen", "127.0.0.1:8090", "--records", "records"],
-    files: [("records/customers.csv", customers_csv)],
+    files: [
+      ("records/fields.csv", fields_csv),
+      ("records/customers.csv", customers_csv),
+      ("records/recalls.csv", recalls_csv),
+      ("records/stock.csv", stock_csv()),
+    ],
     () => {
       udp_connect_to("scanner", 8090)
       scenario()
@@ -17,16 +44,77 @@ fn with_server(scenario: fn()) {
   )
 }
 
+fn case_barcode(serial: Str, batch: Str = "B1", expiry: Str = "291231") -> Text {
+  "]d201{case_gtin}17{expiry}10{batch}\u{1d}21{serial}"
+}
+
 // Returns the reply, or nothing if none arrives within a second.
 fn send(datagram: Str, scanner: Str = "scanner") -> Text {
   write_bytes(scanner, datagram, 1s).bytes().utf8_lossy()
 }
 
-test "a scan is held unless it's well formed and for a known customer" {
+test "a sound case ships" {
+  with_server(() => {
+    expect send("SCAN 1 1002 {case_barcode("sound")}") == "SHIP 1\n"
+    expect send("SCAN 2 1002 {case_barcode("sound", expiry: "291200")}\r\n") == "SHIP 2\n"
+  })
+}
+
+test "which packs have to come out depends on the customer" {
+  short_dated = "short-dated {pack_gtin} p2 B1 2027-04-30 {case_gtin} mixed\n"
+  recalled = "recalled {pack_gtin} p4 BAD 2029-12-31 {case_gtin} inner\n"
+  with_server(() => {
+    expect send("SCAN 1 1001 {case_barcode("mixed")}") == "OPEN 1 1 1\n{recalled}"
+    expect send("SCAN 2 1002 {case_barcode("mixed")}") == "OPEN 2 2 2\n{short_dated}{recalled}"
+  })
+}
+
+test "a hold gives its reason" {
   with_server(() => {
     expect send("SCAN 1 1001") == "HOLD 1 bad-request\n"
-    expect send("SCAN 2 9999 01") == "HOLD 2 unknown-customer\n"
-    expect send("SCAN 3 1001 01") == "HOLD 3 not-in-stock\n"
+    expect send("SCAN 1 9999 {case_barcode("sound")}") == "HOLD 1 unknown-customer\n"
+    cases: List<(Text, Text)> = [
+      ("6118000000013", "unreadable unknown-field"),
+      ("01{case_gtin}", "unreadable missing batch"),
+      (case_barcode(""), "unreadable bad-length serial"),
+      (case_barcode("sound", expiry: "291301"), "unreadable bad-value expiry"),
+      ("17280101{case_barcode("sound")[3..]}", "unreadable conflicting expiry"),
+      (case_barcode("other"), "not-in-stock"),
+      (case_barcode("sound", batch: "B2"), "wrong-batch"),
+      (case_barcode("sound", expiry: "301231"), "wrong-expiry"),
+      (case_barcode("inner"), "inside-case {case_gtin} mixed"),
+      (case_barcode("unlisted"), "contents-unknown {case_gtin} unlisted"),
+      ("01{pack_gtin}1729123110BAD\u{1d}21p4", "recalled"),
+    ]
+    for (barcode, reason) in cases { expect send("SCAN 1 1001 {barcode}") == "HOLD 1 {reason}\n" }
+  })
+}
+
+fn moment(text: Str) -> Moment { time.parse(text) else panic("not a time") }
+
+test "the date is Morocco's, which was an hour ahead of UTC in the summer of 2026" {
+  expect date_in_morocco(moment("2026-06-30T23:30:00Z")) == helpers.date("2026-07-01")
+}
+
+test "a pack expires at midnight while the server runs" {
+  with_server(() => {
+    move_clock(moment("2027-06-30T23:59:00Z") - Moment.from_ms(checkpoint().at))
+    expect send("SCAN 1 1001 {case_barcode("summer")}") == "SHIP 1\n"
+    move_clock(2m)
+    expect send("SCAN 2 1001 {case_barcode("summer")}").starts_with("OPEN 2 1 1\nexpired ")
+  })
+}
+
+test "packers who scan at once each get their own answer" {
+  with_server(() => {
+    for packer in 0..4 { udp_connect_to("packer-{packer}", 8090) }
+
+    replies = simulate(only: [], () => tasks.map_index(4, packer => {
+      barcode = case_barcode(if packer % 2 == 0 { "sound" } else { "other" })
+      send("SCAN {packer} 1001 {barcode}", scanner: "packer-{packer}")
+    }))
+
+    expect replies == ["SHIP 0\n", "HOLD 1 not-in-stock\n", "SHIP 2\n", "HOLD 3 not-in-stock\n"]
   })
 }
 
@@ -41,7 +129,7 @@ test "a datagram that isn't a request, or is too long, gets no reply" {
 test "the server doesn't start without its records" {
   scenarios.run(main, autostart: false, () => {
     result = run_command("--listen 127.0.0.1:8090 --records nowhere")
-    expect result.exit_code == 2 and result.stderr.contains("customers.csv")
+    expect result.exit_code == 2 and result.stderr.contains("fields.csv")
   })
 }
 

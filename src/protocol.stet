@@ -1,8 +1,12 @@
 // The datagrams that a scanner and the server exchange. README.md describes them.
 import ./customers { CustomerNumber }
+import ./verdict { HoldReason, Removal, Verdict }
 
 pub const max_request_size = 4096
 const max_tag_size = 40
+
+// With this many, the longest reply fits in 1,232 bytes, which no IPv6 link has to fragment.
+const max_listed_packs = 10
 
 // The scanner's name for one scan. The reply repeats it, since replies can arrive late or twice.
 pub type Tag = Text where 1 <= it.size <= max_tag_size and it.bytes.all(byte => byte is '!'..='~')
@@ -23,4 +27,39 @@ pub fn parse_request(datagram: [u8]) -> Request? {
 fn parse_scan(bytes: [u8]) -> Scan? {
   (digits, barcode) = bytes.cut(' ')
   Scan { customer: try CustomerNumber.of(try digits.parse_digits(10)), barcode: try barcode }
+}
+
+pub fn reply(tag: Tag, verdict: Verdict) -> Text {
+  match verdict {
+    :ship => "SHIP {tag}\n"
+    :hold(reason) => "HOLD {tag} {reason_words(reason)}\n"
+    :open(removals) => {
+      listed = removals.first_items(max_listed_packs)
+      "OPEN {tag} {removals.size} {listed.size}\n" + listed.map(removal_line).join("")
+    }
+  }
+}
+
+fn reason_words(reason: HoldReason) -> Text {
+  match reason {
+    :bad_request => "bad-request"
+    :unknown_customer => "unknown-customer"
+    :unreadable(:unknown_field) => "unreadable unknown-field"
+    :unreadable(:bad_length(meaning)) => "unreadable bad-length {meaning.name}"
+    :unreadable(:bad_value(meaning)) => "unreadable bad-value {meaning.name}"
+    :unreadable(:conflicting(meaning)) => "unreadable conflicting {meaning.name}"
+    :unreadable(:missing(meaning)) => "unreadable missing {meaning.name}"
+    :not_in_stock => "not-in-stock"
+    :wrong_batch => "wrong-batch"
+    :wrong_expiry => "wrong-expiry"
+    :unfit(fault) => fault.word
+    :inside_case(id) => "inside-case {id}"
+    :contents_unknown(id) => "contents-unknown {id}"
+  }
+}
+
+fn removal_line(removal: Removal) -> Text {
+  label = removal.pack.label
+  case_id = removal.pack.inside else panic("a pack that's removed is in a case")
+  "{removal.fault.word} {label.id} {label.batch} {label.expiry} {case_id}\n"
 }

@@ -27,12 +27,18 @@ data Place { carton: Size, position: Size }
 pub type Stock { cartons: List<Carton> = [], places: Map<Id, Place> = Map() }
 
 pub fn Stock.entry(self, id: Id) -> read Entry? {
+  from self
+
   place = try @places.get(id)
   @cartons[place.carton].items[place.position].entry
 }
 
 // Returns the outermost carton that `id` is part of, which may be itself.
-pub fn Stock.carton_of(self, id: Id) -> read Carton? { @cartons[(try @places.get(id)).carton] }
+pub fn Stock.carton_of(self, id: Id) -> read Carton? {
+  from self
+
+  @cartons[(try @places.get(id)).carton]
+}
 
 pub type StockError = repeated(Id) | no_such_case(Id) | inside_itself(Id) | half_a_case(Id)
 

@@ -21,6 +21,8 @@ pub data Removal { pack: read Entry, fault: Fault }
 pub type Verdict = ship | hold(HoldReason) | open(List<Removal>)
 
 pub fn judge(stock: Stock, scanned: Label, criteria: Criteria) -> Verdict {
+  from stock
+
   entry = stock.entry(scanned.id) else return :hold(:not_in_stock)
   if scanned.batch != entry.label.batch { return :hold(:wrong_batch) }
   if scanned.expiry != entry.label.expiry { return :hold(:wrong_expiry) }
@@ -33,6 +35,8 @@ pub fn judge(stock: Stock, scanned: Label, criteria: Criteria) -> Verdict {
 }
 
 fn judge_contents(carton: Carton, criteria: Criteria) -> Verdict {
+  from carton
+
   if carton.items.first_where(item => item.recorded_inside != item.entry.holds) is some(item) {
     return :hold(:contents_unknown(item.entry.label.id))
   }
@@ -43,6 +47,8 @@ fn judge_contents(carton: Carton, criteria: Criteria) -> Verdict {
 
 // A pack has to be removed if its own label is at fault, or that of any case around it.
 fn packs_to_remove(carton: Carton, criteria: Criteria) -> List<Removal> {
+  from carton
+
   var faults = List<Fault?>(), removals = List<Removal>()
   for position, item in carton.items {
     inherited = if position == 0 { none } else { faults[item.parent] }
