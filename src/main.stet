@@ -12,7 +12,7 @@ import zone
 import ./barcode
 import ./fitness { Criteria }
 import ./protocol { Request, Scan }
-import ./records { Records }
+import ./records { RecordFolder, Records }
 import ./verdict { Verdict }
 
 // A day begins and ends by the warehouse's clocks, however the machine is set up.
@@ -39,13 +39,15 @@ fn judge_scan(records: Records, scan: Scan, today: time.Date) -> Verdict {
   })
 }
 
-fn answer(records: Records, request: Request) -> Text {
+fn answer(edit folder: RecordFolder, request: Request) -> Text {
   scan = request.scan else return protocol.reply(request.tag, :hold(:bad_request))
+  folder.refresh()
+  records = folder.records() else return protocol.reply(request.tag, :hold(:records_unavailable))
   protocol.reply(request.tag, judge_scan(records, scan, date_in_morocco(Clock.now())))
 }
 
 // Answers scans in the order that they arrive, until it's canceled or the socket fails.
-fn serve(socket: net.Socket, records: Records) {
+fn serve(socket: net.Socket, edit folder: RecordFolder) {
   loop {
     var datagram = List<u8>()
     match Udp.receive(socket, edit datagram, protocol.max_request_size) {
@@ -53,7 +55,7 @@ fn serve(socket: net.Socket, records: Records) {
         request = protocol.parse_request(datagram) else continue
 
         // A scanner that gets no reply sends its scan again.
-        _ = Udp.reply(socket, sender, answer(records, request))
+        _ = Udp.reply(socket, sender, answer(edit folder, request))
       }
       :refused | :timed_out => {}
       :closed | :canceled | :malformed => return
@@ -64,14 +66,16 @@ fn serve(socket: net.Socket, records: Records) {
 // The exit code is 0 after SIGTERM, 2 for a bad option or bad records, and otherwise 1.
 fn main() -> u8 {
   options = cli.read<Options>("carton-scan") catch e { return cli.report(e) }
-  loaded = records.load(options.records.path()) catch e { return io.report(2, "{e}") }
+  var folder = RecordFolder.new(options.records.path())
+  folder.refresh()
+  if folder.records() is none { return 2 }
 
   _serving = serving.begin()
   socket = net.listen_udp(options.listen.host, options.listen.port)
   Console.line("listening on {options.listen}")
   was_told_to_stop = tasks.cancel_when(
     () => {
-      serve(socket, loaded)
+      serve(socket, edit folder)
       tasks.is_canceled()
     },
     () => { _ = Signal.wait_for_term() },

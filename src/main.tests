@@ -1,7 +1,8 @@
 // These tests run the real main on a simulated disk, network and clock.
 import tasks
 import server/scenarios {
-  checkpoint, move_clock, run_command, send_sigterm, udp_connect_to, write_bytes,
+  checkpoint, move_clock, read_file, remove_file, run_command, send_sigterm, udp_connect_to,
+  write_bytes, write_file,
 }
 import ./helpers { case_gtin, case_row, fields_csv, pack_gtin, pack_row, stock_header }
 
@@ -115,6 +116,76 @@ test "packers who scan at once each get their own answer" {
     }))
 
     expect replies == ["SHIP 0\n", "HOLD 1 not-in-stock\n", "SHIP 2\n", "HOLD 3 not-in-stock\n"]
+  })
+}
+
+fn scan_sound_case() -> Text { send("SCAN 1 1001 {case_barcode("sound")}") }
+
+const unavailable = "HOLD 1 records-unavailable\n"
+
+test "a recall counts from the next scan, and so does lifting it" {
+  with_server(() => {
+    expect scan_sound_case() == "SHIP 1\n"
+    write_file("records/recalls.csv", "product,batch\n{pack_gtin},B1\n")
+    expect scan_sound_case().starts_with("OPEN 1 1 1\nrecalled ")
+
+    // This version is the same size as the last.
+    write_file("records/recalls.csv", "product,batch\n{pack_gtin},B2\n")
+    expect scan_sound_case() == "SHIP 1\n"
+  })
+}
+
+test "an opened case ships once the record shows that its bad pack is out" {
+  with_server(() => {
+    scan = "SCAN 1 1001 {case_barcode("mixed")}"
+    expect send(scan).starts_with("OPEN 1 1 1\n")
+    corrected = stock_csv()
+      .replace(pack_row("p4", inside: "inner", batch: "BAD"), pack_row("p4", batch: "BAD"))
+      .replace(case_row("inner", 2, inside: "mixed"), case_row("inner", 1, inside: "mixed"))
+    write_file("records/stock.csv", corrected)
+    expect send(scan) == "SHIP 1\n"
+  })
+}
+
+test "nothing ships while a file is missing or damaged, and the log says so once" {
+  path = "records/{each("fields", "customers", "recalls", "stock")}.csv"
+  damage = each("missing", "empty", "not UTF-8", "a bad row")
+  with_server(() => {
+    good = read_file(path) else panic("the server started with it")
+    since = checkpoint()
+    match damage {
+      "missing" => remove_file(path)
+      "empty" => write_file(path, "")
+      "not UTF-8" => write_file(path, concat([good, [0xff]]))
+      else => write_file(path, "{good}\n?\n")
+    }
+
+    for _ in 0..3 { expect scan_sound_case() == unavailable }
+    expect since.log_lines().count(line => line.contains("can't use {path}")) == 1
+
+    write_file(path, good)
+    expect scan_sound_case() == "SHIP 1\n"
+  })
+}
+
+test "a file that changes while it's being read isn't used" {
+  with_server(() => {
+    write_file("records/recalls.csv", "product,batch\n")
+    (reply, _) = tasks.all(scan_sound_case, () => {
+      _ = tasks.sleep(10ms)
+      write_file("records/recalls.csv", "product,batch\n{pack_gtin},B1\n")
+    })
+
+    expect reply == unavailable
+    expect scan_sound_case().starts_with("OPEN 1 1 1\nrecalled ")
+  })
+}
+
+test "whatever the disk or the network does, a newly recalled pack doesn't ship" {
+  with_server(() => {
+    write_file("records/recalls.csv", "product,batch\n{pack_gtin},B1\n")
+    replies = simulate(() => [scan_sound_case(), scan_sound_case()])
+    expect not replies.any(reply => reply.contains("SHIP"))
   })
 }
 

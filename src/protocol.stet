@@ -43,6 +43,7 @@ pub fn reply(tag: Tag, verdict: Verdict) -> Text {
 fn reason_words(reason: HoldReason) -> Text {
   match reason {
     :bad_request => "bad-request"
+    :records_unavailable => "records-unavailable"
     :unknown_customer => "unknown-customer"
     :unreadable(:unknown_field) => "unreadable unknown-field"
     :unreadable(:bad_length(meaning)) => "unreadable bad-length {meaning.name}"

@@ -1,29 +1,48 @@
 // The four files that scans are judged by.
-import io
 import ./customers { Customers }
 import ./fields { FieldTable }
 import ./recalls { Recalls }
 import ./stock { Stock }
+import ./watched_file { WatchedFile }
 
-pub data Records { fields: FieldTable, customers: Customers, recalls: Recalls, stock: Stock }
-
-pub data BadFile { name: Text, problem: Text }
-
-pub BadFile is Shown {
-  fn text(self) -> LogLine { "can't use {@name}: {@problem}" }
+pub data Records {
+  fields: read FieldTable,
+  customers: read Customers,
+  recalls: read Recalls,
+  stock: read Stock,
 }
 
-pub fn load(folder: Path) -> Records fails BadFile {
-  Records {
-    fields: read_file(folder, "fields.csv", FieldTable.parse),
-    customers: read_file(folder, "customers.csv", Customers.parse),
-    recalls: read_file(folder, "recalls.csv", Recalls.parse),
-    stock: read_file(folder, "stock.csv", Stock.parse),
+pub type RecordFolder {
+  fields: WatchedFile<FieldTable>,
+  customers: WatchedFile<Customers>,
+  recalls: WatchedFile<Recalls>,
+  stock: WatchedFile<Stock>,
+}
+
+pub fn RecordFolder.new(folder: Path) -> RecordFolder {
+  RecordFolder {
+    fields: WatchedFile.new("{folder}/fields.csv"),
+    customers: WatchedFile.new("{folder}/customers.csv"),
+    recalls: WatchedFile.new("{folder}/recalls.csv"),
+    stock: WatchedFile.new("{folder}/stock.csv"),
   }
 }
 
-fn read_file<T: Owned, E: Shown>(folder: Path, name: Str, parse: fn(Str) -> T fails E) -> T
-    fails BadFile {
-  text = io.read_text("{folder}/{name}") catch e { fail BadFile { name, problem: "{e.reason}" } }
-  parse(text) catch e { fail BadFile { name, problem: "{e}" } }
+// Reads whichever files have changed.
+pub fn RecordFolder.refresh(edit self) {
+  // The stock goes first, so that a recall that's made while it loads still counts.
+  @stock.refresh(Stock.parse)
+  @fields.refresh(FieldTable.parse)
+  @customers.refresh(Customers.parse)
+  @recalls.refresh(Recalls.parse)
+}
+
+// Returns none if any file couldn't be used at the last refresh. The log says why.
+pub fn RecordFolder.records(self) -> Records? {
+  Records {
+    fields: try @fields.contents,
+    customers: try @customers.contents,
+    recalls: try @recalls.contents,
+    stock: try @stock.contents,
+  }
 }

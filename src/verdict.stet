@@ -6,6 +6,7 @@ import ./stock { Carton, Entry, Stock }
 
 pub type HoldReason =
   | bad_request
+  | records_unavailable
   | unknown_customer
   | unreadable(Unreadable)
   | not_in_stock

@@ -1,0 +1,55 @@
+// A file, and what it says right now.
+//
+// settings.on_reload would keep the last good version in use, both until its next check and when
+// the new one can't be read. Either would clear a pack that has just been recalled.
+import io
+import tasks
+
+// Longer than a tick of the disk's clock, so that any write after a read changes the file's time.
+const settling_time = 20ms
+
+pub type WatchedFile<T> {
+  path: Path,
+  pub readonly contents: T? = none,  // none if the file couldn't be used at the last refresh
+  parsed_version: io.Stat? = none,
+  logged_problem: Text? = none,
+}
+
+pub fn WatchedFile.new<T: Owned>(path: Path) -> WatchedFile<T> { WatchedFile { path } }
+
+// Reads the file again if it has changed. A read that fails is tried again at the next refresh, but
+// a version that doesn't parse isn't.
+pub fn WatchedFile.refresh<T: Owned, E: Shown>(edit self, parse: fn(Str) -> T fails E) {
+  if @is_unchanged() { return }
+
+  @contents = none
+  @parsed_version = none
+  (version, bytes) = read_whole(@path) catch e { return @log_problem("{e.reason}") }
+  @parsed_version = version
+  text = bytes.utf8() else return @log_problem("it isn't UTF-8")
+  @contents = parse(text) catch e { return @log_problem("{e}") }
+  @logged_problem = none
+  Log.line("loaded {@path.display()}")
+}
+
+fn WatchedFile.is_unchanged<T: Owned>(self) -> Bool {
+  // Whatever is wrong, the read that follows will report it.
+  version = io.stat(@path) catch _ { return false }
+  version is not none and version == @parsed_version
+}
+
+fn WatchedFile.log_problem<T: Owned>(edit self, problem: Str) {
+  if @logged_problem == problem { return }
+  @logged_problem = problem
+  Log.line("can't use {@path.display()}: {problem}")
+}
+
+// Fails if the file is being written, since the first half of a list of recalls is a valid list.
+fn read_whole(path: Path) -> (io.Stat, List<u8>) fails io.Error {
+  file = io.open(path)
+  file.fail_if_changed(() => {
+    if tasks.sleep(settling_time) is not :woke { fail io.error(path, :canceled) }
+    if io.is_open_for_writing(path) == true { fail io.error(path, :busy) }
+    (file.stat(), file.read_all())
+  })
+}
