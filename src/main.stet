@@ -1,6 +1,7 @@
-// carton-scan --listen HOST:PORT --records FOLDER
+// carton-scan --listen HOST:PORT --records FOLDER [--scanners NETWORKS]
 //
 // A UDP server that tells a packer's scanner whether a carton may ship.
+import addr
 import cli
 import io
 import net
@@ -18,9 +19,12 @@ import ./verdict { Verdict }
 // A day begins and ends by the warehouse's clocks, however the machine is set up.
 const morocco: zone.Zone = tzdata.load("Africa/Casablanca") else panic("tzdata has every zone")
 
+const private_networks = "127.0.0.0/8,10.0.0.0/8,172.16.0.0/12,192.168.0.0/16,::1/128,fc00::/7"
+
 data Options is cli.Cli {
-  listen: net.Address,  // where scanners send their datagrams
-  records: cli.File,    // the folder of CSV files
+  listen: net.Address,                // where scanners send their datagrams
+  records: cli.File,                  // the folder of CSV files
+  scanners: Text = private_networks,  // the networks to answer, with commas between them
 }
 
 fn date_in_morocco(moment: Moment) -> time.Date { morocco.to_local(moment).date }
@@ -46,12 +50,20 @@ fn answer(edit folder: RecordFolder, request: Request) -> Text {
   protocol.reply(request.tag, judge_scan(records, scan, date_in_morocco(Clock.now())))
 }
 
+// A reply can be many times the size of its request. If any sender got one, a forged address could
+// aim a flood of them at a stranger.
+fn is_scanner(sender: net.Peer, scanners: [addr.Net]) -> Bool {
+  sender.endpoint() is some(endpoint)
+    and scanners.any(network => network.contains(endpoint.address))
+}
+
 // Answers scans in the order that they arrive, until it's canceled or the socket fails.
-fn serve(socket: net.Socket, edit folder: RecordFolder) {
+fn serve(socket: net.Socket, scanners: [addr.Net], edit folder: RecordFolder) {
   loop {
     var datagram = List<u8>()
     match Udp.receive(socket, edit datagram, protocol.max_request_size) {
       :ok(_, sender) => {
+        if not is_scanner(sender, scanners) { continue }
         request = protocol.parse_request(datagram) else continue
 
         // A scanner that gets no reply sends its scan again.
@@ -66,6 +78,10 @@ fn serve(socket: net.Socket, edit folder: RecordFolder) {
 // The exit code is 0 after SIGTERM, 2 for a bad option or bad records, and otherwise 1.
 fn main() -> u8 {
   options = cli.read<Options>("carton-scan") catch e { return cli.report(e) }
+  scanners = addr.parse_nets(options.scanners) catch e {
+    return io.report(2, "--scanners: {e.entry} isn't a network, such as 10.20.0.0/24")
+  }
+
   var folder = RecordFolder.new(options.records.path())
   folder.refresh()
   if folder.records() is none { return 2 }
@@ -75,7 +91,7 @@ fn main() -> u8 {
   Console.line("listening on {options.listen}")
   was_told_to_stop = tasks.cancel_when(
     () => {
-      serve(socket, edit folder)
+      serve(socket, scanners, edit folder)
       tasks.is_canceled()
     },
     () => { _ = Signal.wait_for_term() },

@@ -28,10 +28,10 @@ fn stock_csv() -> Text {
   stock_header + rows.join("")
 }
 
-fn with_server(scenario: fn()) {
+fn with_server(options: [Str] = [], scenario: fn()) {
   scenarios.run(
     main,
-    settings: ["--listen", "127.0.0.1:8090", "--records", "records"],
+    settings: ["--listen", "127.0.0.1:8090", "--records", "records"] + options,
     files: [
       ("records/fields.csv", fields_csv),
       ("records/customers.csv", customers_csv),
@@ -194,6 +194,18 @@ test "a datagram that isn't a request, or is too long, gets no reply" {
     expect send("HOLD 1 bad-request\n") == ""
     expect send("SCAN 2 9999 ".pad_end(4097, '0')) == ""
     expect send("SCAN 3 9999 ".pad_end(4096, '0')) == "HOLD 3 unknown-customer\n"
+  })
+}
+
+test "only a sender in one of the scanners' networks is answered" {
+  (networks, reply) = each(("10.20.0.0/24", ""), ("10.20.0.0/24,127.0.0.1/32", "SHIP 1\n"))
+  with_server(["--scanners", networks], () => { expect scan_sound_case() == reply })
+}
+
+test "the server doesn't start with a mistyped network" {
+  scenarios.run(main, autostart: false, () => {
+    result = run_command("--listen 127.0.0.1:8090 --records records --scanners 10.20.0/24")
+    expect result.exit_code == 2 and result.stderr.contains("10.20.0/24")
   })
 }
 
