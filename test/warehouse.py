@@ -1,0 +1,141 @@
+#!/usr/bin/env python3
+"""Runs the built server on a large warehouse, with real sockets and real files.
+
+PROGRAM is the server and PORT a free port. The files are written in the current folder.
+"""
+import os
+import random
+import socket
+import subprocess
+import time
+from concurrent.futures import ThreadPoolExecutor
+
+ADDRESS = ("127.0.0.1", int(os.environ["PORT"]))
+PACK, CASE = "06118000000013", "16118000000010"
+CASES, PACKS_PER_CASE, DEPTH = 10_000, 100, 100_000
+
+
+def replace_file(name, lines):
+    with open("draft", "w") as draft:
+        draft.writelines(line + "\n" for line in lines)
+    os.replace("draft", name)
+
+
+def stock_rows():
+    yield "product,serial,batch,expiry,holds,case_product,case_serial"
+    yield f"{CASE},sound,B1,2069-12-31,1,,"
+    yield f"{PACK},in-sound,GOOD,2069-12-31,0,{CASE},sound"
+
+    # One shipment of a million packs, with a pack of the batch BAD in each of its cases.
+    yield f"{CASE},wide,B1,2069-12-31,{CASES},,"
+    for case in range(CASES):
+        yield f"{CASE},w{case},B1,2069-12-31,{PACKS_PER_CASE},{CASE},wide"
+        for pack in range(PACKS_PER_CASE):
+            batch = "BAD" if pack == 0 else "B1"
+            yield f"{PACK},w{case}-{pack},{batch},2069-12-31,0,{CASE},w{case}"
+
+    # One more at the bottom of a chain of cases, which is listed from the inside out.
+    yield f"{PACK},bottom,BAD,2069-12-31,0,{CASE},d{DEPTH}"
+    for depth in range(DEPTH, 0, -1):
+        yield f"{CASE},d{depth},B1,2069-12-31,1,{CASE},d{depth - 1}"
+    yield f"{CASE},d0,B1,2069-12-31,1,,"
+
+
+def new_scanner():
+    scanner = socket.socket(socket.AF_INET, socket.SOCK_DGRAM)
+    scanner.settimeout(30)
+    scanner.connect(ADDRESS)
+    return scanner
+
+
+def request(tag, serial):
+    return f"SCAN {tag} 1 ]d201{CASE}1769123110B1\x1d21{serial}".encode()
+
+
+def scan(serial, tag=1):
+    with new_scanner() as scanner:
+        scanner.send(request(tag, serial))
+        return scanner.recv(2000).decode().splitlines()
+
+
+def expect(actual, expected):
+    assert actual == expected, f"got {actual!r}, and not {expected!r}"
+
+
+def check_largest_cartons():
+    expect(scan("d0"), ["OPEN 1 1 1", f"recalled {PACK} bottom BAD 2069-12-31 {CASE} d{DEPTH}"])
+    first_ten = [f"recalled {PACK} w{n}-0 BAD 2069-12-31 {CASE} w{n}" for n in range(10)]
+    expect(scan("wide"), [f"OPEN 1 {CASES} 10"] + first_ten)
+
+    replace_file("recalls.csv", ["product,batch", f"{PACK},"])
+    expect(scan("wide")[0], f"OPEN 1 {CASES * PACKS_PER_CASE} 10")
+    replace_file("recalls.csv", ["product,batch", f"{PACK},BAD"])
+
+
+def check_many_packers():
+    def scan_in_turn(tag):
+        if tag % 2:
+            expect(scan("sound", tag), [f"SHIP {tag}"])
+        else:
+            expect(scan("absent", tag), [f"HOLD {tag} not-in-stock"])
+
+    with ThreadPoolExecutor(50) as packers:
+        list(packers.map(scan_in_turn, range(5000)))
+
+
+def check_damaged_barcodes():
+    rng = random.Random(1)
+    with new_scanner() as scanner:
+        for _ in range(5000):
+            damaged = bytearray(request(1, "sound"))
+            # Everything after "SCAN 1 1 ]d2" matters.
+            damaged[rng.randrange(12, len(damaged))] ^= rng.randrange(1, 256)
+            scanner.send(damaged)
+            expect(scanner.recv(2000)[:7], b"HOLD 1 ")
+
+
+def check_half_written_recalls():
+    with open("recalls.csv", "w") as recalls:
+        recalls.write("product,batch\n")
+        recalls.flush()
+        expect(scan("sound"), ["HOLD 1 records-unavailable"])
+        recalls.write(f"{PACK},GOOD\n")
+    expect(scan("sound")[0], "OPEN 1 1 1")
+
+
+def check_stop_with_scans_waiting(server):
+    with new_scanner() as scanner:
+        for tag in range(1000):
+            scanner.send(request(tag, "wide"))
+        server.terminate()
+        expect(server.wait(timeout=10), 0)
+
+
+def main():
+    replace_file("fields.csv", [
+        "identifier,meaning,min_length,max_length",
+        "01,product,14,14", "10,batch,1,20", "17,expiry,6,6", "21,serial,1,20",
+    ])
+    replace_file("customers.csv", ["customer,min_shelf_life_days", "1,180"])
+    replace_file("recalls.csv", ["product,batch", f"{PACK},BAD"])
+    replace_file("stock.csv", stock_rows())
+
+    command = [os.environ["PROGRAM"], "--listen", "%s:%d" % ADDRESS, "--records", "."]
+    with subprocess.Popen(command, stdout=subprocess.PIPE, text=True) as server:
+        try:
+            expect(server.stdout.readline(), "listening on %s:%d\n" % ADDRESS)
+            for check in [
+                check_largest_cartons,
+                check_many_packers,
+                check_damaged_barcodes,
+                check_half_written_recalls,
+            ]:
+                began = time.monotonic()
+                check()
+                print(f"{check.__name__}: {time.monotonic() - began:.2f} s")
+            check_stop_with_scans_waiting(server)
+        finally:
+            server.kill()
+
+
+main()
