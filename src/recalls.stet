@@ -9,9 +9,23 @@ pub data Recall is csv.Csv { product: Product, batch: Code? }
 // of how it was typed.
 pub type Recalls { products: Set<Product> = Set(), batches: Set<(Product, Text)> = Set() }
 
+spec fn Recall.names(self, label: Label) -> Bool {
+  @product == label.id.product
+    and if @batch is some(batch) { batch.upper_ascii() == label.batch.upper_ascii() }
+}
+
 pub fn Recalls.of(list: [Recall]) -> Recalls {
+  // Every recall in the list counts, and nothing else does.
+  claim every label: Label {
+    result.covers(label) == list.any(recall => recall.names(label))
+  }
+
   var recalls = Recalls {}
-  for recall in list {
+  for at, recall in list {
+    invariant every label: Label {
+      recalls.covers(label) == list[..at].any(done => done.names(label))
+    }
+
     match recall.batch {
       some(batch) => recalls.batches.add((recall.product, batch.upper_ascii()))
       none => recalls.products.add(recall.product)

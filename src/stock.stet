@@ -14,10 +14,23 @@ pub data Item { entry: Entry, parent: Size, recorded_inside: Size = 0 }
 // A pack or case that's inside no other, followed by all that it contains at any depth. Each item
 // comes after its parent, so one loop can follow any nesting, with no recursion.
 pub type Carton { pub readonly items: List<Item> }
+  claim @items.size > 0 and @items[0].entry.inside is none
+  claim every at in 1..@items.size {
+    @items[at].parent < at and @items[at].entry.inside == @items[@items[at].parent].entry.label.id
+  }
+  claim every at, item in @items {
+    item.recorded_inside == range_list(1, @items.size).count(other => @items[other].parent == at)
+  }
 
-fn Carton.new(take entry: Entry) -> Carton { Carton { items: [Item { entry, parent: 0 }] } }
+fn Carton.new(take entry: Entry) -> Carton {
+  proved require entry.inside is none
+
+  Carton { items: [Item { entry, parent: 0 }] }
+}
 
 fn Carton.add(edit self, take entry: Entry, parent: Size) {
+  proved require parent < @items.size and entry.inside == @items[parent].entry.label.id
+
   @items[parent].recorded_inside += 1
   @items.push(Item { entry, parent })
 }
@@ -25,6 +38,17 @@ fn Carton.add(edit self, take entry: Entry, parent: Size) {
 data Place { carton: Size, position: Size }
 
 pub type Stock { cartons: List<Carton> = [], places: Map<Id, Place> = Map() }
+  // `places` has every item, and nothing else.
+  claim every id, place in @places {
+    place.carton < @cartons.size
+      and place.position < @cartons[place.carton].items.size
+      and @cartons[place.carton].items[place.position].entry.label.id == id
+  }
+  claim every number, carton in @cartons {
+    every position, item in carton.items {
+      @places.get(item.entry.label.id) == Place { carton: number, position }
+    }
+  }
 
 pub fn Stock.entry(self, id: Id) -> read Entry? {
   from self
@@ -38,6 +62,31 @@ pub fn Stock.carton_of(self, id: Id) -> read Carton? {
   from self
 
   @cartons[(try @places.get(id)).carton]
+}
+
+// Whether each of `ids` is recorded as directly inside the one before it.
+pub spec fn Stock.is_nested(self, ids: [Id]) -> Bool {
+  every at in 1..ids.size {
+    @entry(ids[at]) is some(entry) and entry.inside == ids[at - 1]
+  }
+}
+
+// The first id's carton has the entry of each of the others.
+pub proof fn Stock.nested_in_one_carton(self, ids: [Id], at: Int) {
+  require @is_nested(ids), 0 <= at < ids.size
+  claim if @entry(ids[at]) is some(entry) {
+    @carton_of(ids[0]) is some(carton) and carton.items.any(item => item.entry == entry)
+  }
+
+  @same_carton(ids, at)
+}
+
+proof fn Stock.same_carton(self, ids: [Id], at: Int) {
+  require @is_nested(ids), 0 <= at < ids.size
+  claim @places.get(ids[at])?.carton == @places.get(ids[0])?.carton
+  decreases at
+
+  if at > 0 { @same_carton(ids, at - 1) }
 }
 
 pub type StockError = repeated(Id) | no_such_case(Id) | inside_itself(Id) | half_a_case(Id)
@@ -55,6 +104,14 @@ pub StockError is Shown {
 
 // The case around `entry` has to be added first.
 fn Stock.add(edit self, entry: Entry) fails StockError {
+  claim if succeeds {
+    @entry(entry.label.id) == entry and (old self).entry(entry.label.id) is none
+  }
+
+  claim every other: Id {
+    if other != entry.label.id { @entry(other) == (old self).entry(other) }
+  }
+
   id = entry.label.id
   if @places.has(id) { fail :repeated(id) }
   if entry.inside is some(case_id) {
@@ -67,18 +124,45 @@ fn Stock.add(edit self, entry: Entry) fails StockError {
   }
 }
 
+spec fn Stock.has_only(self, entries: [Entry]) -> Bool {
+  every id: Id {
+    if @entry(id) is some(entry) { entries.has(entry) }
+  }
+}
+
 // The entries may be in any order.
 pub fn Stock.of(entries: [Entry]) -> Stock fails StockError {
+  // No entry is lost or changed, and none is made up.
+  claim if succeeds {
+    every entry in entries { result.entry(entry.label.id) == entry }
+  }
+
+  claim if succeeds { result.has_only(entries) }
+
   rows = row_of_each_id(entries)
   var stock = Stock {}
   for row, _ in entries {
-    for missing in reverse missing_rows(stock, entries, rows, row) { stock.add(entries[missing]) }
+    invariant stock.has_only(entries)
+    invariant every done in 0..row { stock.entry(entries[done].label.id) is not none }
+
+    missing = missing_rows(stock, entries, rows, row)
+    for at, next in reverse missing {
+      invariant stock.has_only(entries)
+      invariant every done in 0..row { stock.entry(entries[done].label.id) is not none }
+      invariant if at == 0 { stock.entry(entries[row].label.id) is not none }
+
+      stock.add(entries[next])
+    }
   }
 
   stock
 }
 
 fn row_of_each_id(entries: [Entry]) -> Map<Id, Size> fails StockError {
+  claim if succeeds {
+    every row, entry in entries { result.get(entry.label.id) == row }
+  }
+
   var rows = Map<Id, Size>()
   for row, entry in entries {
     if rows.has(entry.label.id) { fail :repeated(entry.label.id) }
@@ -92,6 +176,10 @@ fn row_of_each_id(entries: [Entry]) -> Map<Id, Size> fails StockError {
 // already in `stock`.
 fn missing_rows(stock: Stock, entries: [Entry], rows: Map<Id, Size>, first: Size) -> List<Size>
     fails StockError {
+  claim if succeeds {
+    if result.is_empty() { stock.places.has(entries[first].label.id) } else { result[0] == first }
+  }
+
   var missing = List<Size>(), row = first
   while not stock.places.has(entries[row].label.id) {
     if missing.size == entries.size { fail :inside_itself(entries[row].label.id) }

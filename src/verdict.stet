@@ -1,4 +1,5 @@
 // Decides whether a scanned carton ships, is held, or has to be opened.
+import time
 import ./barcode { Unreadable }
 import ./fitness { Criteria, Fault, worse }
 import ./label { Id, Label }
@@ -21,8 +22,57 @@ pub data Removal { pack: read Entry, fault: Fault }
 
 pub type Verdict = ship | hold(HoldReason) | open(List<Removal>)
 
+// The record has this very label, on something that's inside no case.
+spec fn matches_record(stock: Stock, scanned: Label) -> Bool {
+  stock.entry(scanned.id) is some(entry) and entry.label == scanned and entry.inside is none
+}
+
+spec fn is_fully_recorded(carton: Carton) -> Bool {
+  every item in carton.items { item.recorded_inside == item.entry.holds }
+}
+
+spec fn is_all_fit(carton: Carton, criteria: Criteria) -> Bool {
+  every item in carton.items { criteria.is_fit(item.entry.label) }
+}
+
+// Whether the item at `position` is unfit, or is inside a case that is.
+spec fn is_affected(carton: Carton, position: Int, criteria: Criteria) -> Bool {
+  decreases position
+
+  item = carton.items.get(position) else return false
+  not criteria.is_fit(item.entry.label)
+    or (position > 0 and is_affected(carton, item.parent, criteria))
+}
+
+// The packs that are affected, among the carton's first `count` items.
+spec fn affected_packs(carton: Carton, count: Int, criteria: Criteria) -> [Entry] {
+  range_list(0, count)
+    .filter(at => carton.items[at].entry.holds == 0 and is_affected(carton, at, criteria))
+    .map(at => carton.items[at].entry)
+}
+
 pub fn judge(stock: Stock, scanned: Label, criteria: Criteria) -> Verdict {
   from stock
+
+  spec carton = stock.carton_of(scanned.id)
+
+  // A scan is held exactly when the record doesn't bear it out, or its own label is unfit.
+  claim (result is not :hold(_))
+    == (matches_record(stock, scanned)
+      and criteria.is_fit(scanned)
+      and carton is some(found)
+      and is_fully_recorded(found))
+
+  // Otherwise it ships exactly when all that's in it is fit.
+  claim if result is not :hold(_) and carton is some(found) {
+    (result is :ship) == is_all_fit(found, criteria)
+  }
+
+  // To open it is to remove each affected pack once, and no other.
+  claim if result is :open(removals) and carton is some(found) {
+    not removals.is_empty()
+      and removals.map(removal => removal.pack) == affected_packs(found, found.items.size, criteria)
+  }
 
   entry = stock.entry(scanned.id) else return :hold(:not_in_stock)
   if scanned.batch != entry.label.batch { return :hold(:wrong_batch) }
@@ -38,11 +88,20 @@ pub fn judge(stock: Stock, scanned: Label, criteria: Criteria) -> Verdict {
 fn judge_contents(carton: Carton, criteria: Criteria) -> Verdict {
   from carton
 
+  claim (result is not :hold(_)) == is_fully_recorded(carton)
+  claim if result is not :hold(_) { (result is :ship) == is_all_fit(carton, criteria) }
+  claim if result is :open(removals) {
+    not removals.is_empty()
+      and removals.map(removal => removal.pack)
+        == affected_packs(carton, carton.items.size, criteria)
+  }
+
   if carton.items.first_where(item => item.recorded_inside != item.entry.holds) is some(item) {
     return :hold(:contents_unknown(item.entry.label.id))
   }
 
   removals = packs_to_remove(carton, criteria)
+  proof unfit_means_a_pack_to_remove(carton, criteria)
   if removals.is_empty() { :ship } else { :open(removals) }
 }
 
@@ -50,8 +109,17 @@ fn judge_contents(carton: Carton, criteria: Criteria) -> Verdict {
 fn packs_to_remove(carton: Carton, criteria: Criteria) -> List<Removal> {
   from carton
 
+  claim result.map(removal => removal.pack) == affected_packs(carton, carton.items.size, criteria)
+
   var faults = List<Fault?>(), removals = List<Removal>()
   for position, item in carton.items {
+    invariant faults.size == position
+    invariant every at in 0..position {
+      (faults[at] is not none) == is_affected(carton, at, criteria)
+    }
+
+    invariant removals.map(removal => removal.pack) == affected_packs(carton, position, criteria)
+
     inherited = if position == 0 { none } else { faults[item.parent] }
     fault = worse(criteria.fault_of(item.entry.label), inherited)
     faults.push(fault)
@@ -61,4 +129,68 @@ fn packs_to_remove(carton: Carton, criteria: Criteria) -> List<Removal> {
   }
 
   removals
+}
+
+// ## Lemmas
+
+proof fn unfit_means_a_pack_to_remove(carton: Carton, criteria: Criteria) {
+  require is_fully_recorded(carton)
+  claim is_all_fit(carton, criteria)
+    == affected_packs(carton, carton.items.size, criteria).is_empty()
+
+  if carton.items.find_where(item => not criteria.is_fit(item.entry.label)) is some(unfit) {
+    leads_to_a_pack(carton, unfit, criteria)
+  } else {
+    prove every at in 0..carton.items.size { not is_affected(carton, at, criteria) } by {
+      unaffected_if_all_fit(carton, at, criteria)
+    }
+  }
+}
+
+// An affected case has something in it, which is affected too, and so on down to a pack.
+proof fn leads_to_a_pack(carton: Carton, position: Int, criteria: Criteria) {
+  require is_fully_recorded(carton),
+    0 <= position < carton.items.size,
+    is_affected(carton, position, criteria)
+  claim not affected_packs(carton, carton.items.size, criteria).is_empty()
+  decreases carton.items.size - position
+
+  if range_list(1, carton.items.size).first_where(at => carton.items[at].parent == position)
+      is some(child) {
+    leads_to_a_pack(carton, child, criteria)
+  } else {
+    prove carton.items[position].recorded_inside == 0
+    prove carton.items[position].entry.holds == 0
+  }
+}
+
+proof fn unaffected_if_all_fit(carton: Carton, position: Int, criteria: Criteria) {
+  require is_all_fit(carton, criteria), 0 <= position < carton.items.size
+  claim not is_affected(carton, position, criteria)
+  decreases position
+
+  if position > 0 {
+    unaffected_if_all_fit(carton, carton.items[position].parent, criteria)
+  }
+}
+
+// `nesting` names the scanned carton, something that's in it, something that's in that, and so on.
+// However long it is, the carton doesn't ship if the last is recalled, expired or short-dated.
+pub proof fn nothing_unfit_ships_at_any_depth(
+  stock: Stock,
+  scanned: Label,
+  criteria: Criteria,
+  nesting: [Id],
+  last: Entry,
+) {
+  require nesting.first() == scanned.id,
+    stock.is_nested(nesting),
+    stock.entry(nesting[nesting.size - 1]) == last
+  claim if judge(stock, scanned, criteria) is :ship {
+    not criteria.recalls.covers(last.label)
+      and last.label.expiry >= criteria.today
+      and time.days_between(criteria.today, last.label.expiry) >= criteria.min_shelf_life
+  }
+
+  stock.nested_in_one_carton(nesting, nesting.size - 1)
 }
