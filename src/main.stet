@@ -1,6 +1,8 @@
 // carton-scan --listen HOST:PORT --records FOLDER [--scanners NETWORKS]
 //
 // A UDP server that tells a packer's scanner whether a carton may ship.
+must only panic explicitly
+
 import addr
 import cli
 import io
@@ -30,6 +32,17 @@ data Options is cli.Cli {
 fn date_in_morocco(moment: Moment) -> time.Date { morocco.to_local(moment).date }
 
 fn judge_scan(records: Records, scan: Scan, today: time.Date) -> Verdict {
+  // Only `verdict.judge` can clear a carton, and it's given this customer's shelf life.
+  claim if result is not :hold(_) {
+    records.customers.min_shelf_life_of(scan.customer) is some(days)
+      and result
+        == verdict.judge(
+          records.stock,
+          barcode.parse(records.fields, scan.barcode, today),
+          Criteria { recalls: records.recalls, today, min_shelf_life: days },
+        )
+  }
+
   min_shelf_life =
     records.customers.min_shelf_life_of(scan.customer) else return :hold(:unknown_customer)
   scanned = barcode.parse(records.fields, scan.barcode, today) catch e {

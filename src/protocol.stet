@@ -30,6 +30,14 @@ fn parse_scan(bytes: [u8]) -> Scan? {
 }
 
 pub fn reply(tag: Tag, verdict: Verdict) -> Text {
+  // Only a carton that may ship is told to, and every reply names its scan.
+  claim result.starts_with("SHIP") == (verdict is :ship)
+  claim if verdict is :ship { result == "SHIP {tag}\n" }
+  claim if verdict is :hold(_) { result.starts_with("HOLD {tag} ") }
+
+  // The total is of all the packs to remove, and not just those that are listed.
+  claim if verdict is :open(removals) { result.starts_with("OPEN {tag} {removals.size} ") }
+
   match verdict {
     :ship => "SHIP {tag}\n"
     :hold(reason) => "HOLD {tag} {reason_words(reason)}\n"

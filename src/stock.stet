@@ -176,6 +176,12 @@ fn row_of_each_id(entries: [Entry]) -> Map<Id, Size> fails StockError {
 // already in `stock`.
 fn missing_rows(stock: Stock, entries: [Entry], rows: Map<Id, Size>, first: Size) -> List<Size>
     fails StockError {
+  require first < entries.size
+  proved require every _, row in rows { row < entries.size }
+  claim if succeeds {
+    every row in result { row < entries.size }
+  }
+
   claim if succeeds {
     if result.is_empty() { stock.places.has(entries[first].label.id) } else { result[0] == first }
   }

@@ -74,6 +74,11 @@ pub fn judge(stock: Stock, scanned: Label, criteria: Criteria) -> Verdict {
       and removals.map(removal => removal.pack) == affected_packs(found, found.items.size, criteria)
   }
 
+  // The scanned carton is never one of them.
+  claim if result is :open(removals) {
+    every removal in removals { removal.pack.inside is not none }
+  }
+
   entry = stock.entry(scanned.id) else return :hold(:not_in_stock)
   if scanned.batch != entry.label.batch { return :hold(:wrong_batch) }
   if scanned.expiry != entry.label.expiry { return :hold(:wrong_expiry) }
