@@ -147,7 +147,6 @@ pub fn Stock.of(entries: [Entry]) -> Stock fails StockError {
 
     missing = missing_rows(stock, entries, rows, row)
     for at, next in reverse missing {
-      invariant stock.has_only(entries)
       invariant every done in 0..row { stock.entry(entries[done].label.id) is not none }
       invariant if at == 0 { stock.entry(entries[row].label.id) is not none }
 

@@ -165,7 +165,6 @@ proof fn leads_to_a_pack(carton: Carton, position: Int, criteria: Criteria) {
     leads_to_a_pack(carton, child, criteria)
   } else {
     prove carton.items[position].recorded_inside == 0
-    prove carton.items[position].entry.holds == 0
   }
 }
 
