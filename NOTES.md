@@ -17,3 +17,15 @@ SPEC.md is a short brief. Each of these was decided on the side of not shipping.
 5. A carton with nothing wrong with it ships.
 6. A recall counts from the next scan, and nothing ships while the records can't be read.
 7. The answer about one carton can't be taken for the answer about another.
+
+## Other rules
+- A pack is good through its expiry date, and exactly the customer's minimum shelf life is enough.
+- Today is the date in Morocco, by the time zone data that the server was built with.
+- In a barcode's expiry date, day 00 is the month's last, and the year is from 49 before this one to 50 after.
+- A barcode may repeat a field only with the same value.
+- A GTIN's leading zeros don't matter, and nor do a customer number's.
+- A recall matches a batch in either upper or lower case. A barcode has to match the stock record's exactly.
+- Every pack in an unfit inner case has to be removed, and is listed with the worst fault of its own and its cases': recalled, then expired, then short-dated.
+- A recall of a case's product covers packs only while they're recorded in such a case. To stop loose ones too, recall the packs' own product.
+- One bad row makes its whole file unusable. That includes a repeated customer or serial number, a case that isn't listed, and a case that's inside itself.
+- A scan changes nothing, so a carton can be cleared again until it's taken out of the stock record.
