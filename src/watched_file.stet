@@ -2,16 +2,33 @@
 //
 // settings.on_reload would keep the last good version in use, both until its next check and when
 // the new one can't be read. Either would clear a pack that has just been recalled.
+import file_details
 import io
+import system { FileTime }
 import tasks
+import unix
 
 // Longer than a tick of the disk's clock, so that any write after a read changes the file's time.
 const settling_time = 20ms
 
+// What tells one version of a file from the next. A writer can put `modified` back, and a disk
+// reuses inodes, but only the system can set `changed`.
+data Version { size: Int, modified: FileTime, changed: FileTime, device: Int, inode: Int }
+
+fn Version.of(file: unix.Metadata) -> Version {
+  Version {
+    size: file.size,
+    modified: file.modified,
+    changed: file.changed,
+    device: file.device,
+    inode: file.inode,
+  }
+}
+
 pub type WatchedFile<T> {
   path: Path,
   pub readonly contents: T? = none,  // none if the file couldn't be used at the last refresh
-  parsed_version: io.Stat? = none,
+  parsed_version: Version? = none,
   logged_problem: Text? = none,
 }
 
@@ -34,8 +51,8 @@ pub fn WatchedFile.refresh<T: Owned, E: Shown>(edit self, parse: fn(Str) -> T fa
 
 fn WatchedFile.is_unchanged<T: Owned>(self) -> Bool {
   // Whatever is wrong, the read that follows will report it.
-  version = io.stat(@path) catch _ { return false }
-  version is not none and version == @parsed_version
+  found = file_details.metadata(@path, follow: true) catch _ { return false }
+  found is some(metadata) and Version.of(metadata) == @parsed_version
 }
 
 fn WatchedFile.log_problem<T: Owned>(edit self, problem: Str) {
@@ -45,11 +62,12 @@ fn WatchedFile.log_problem<T: Owned>(edit self, problem: Str) {
 }
 
 // Fails if the file is being written, since the first half of a list of recalls is a valid list.
-fn read_whole(path: Path) -> (io.Stat, List<u8>) fails io.Error {
+fn read_whole(path: Path) -> (Version, List<u8>) fails io.Error {
   file = io.open(path)
   file.fail_if_changed(() => {
+    version = Version.of(file_details.metadata_of(file))
     if tasks.sleep(settling_time) is not :woke { fail io.error(path, :canceled) }
     if io.is_open_for_writing(path) == true { fail io.error(path, :busy) }
-    (file.stat(), file.read_all())
+    (version, file.read_all())
   })
 }

@@ -15,9 +15,11 @@ PACK, CASE = "06118000000013", "16118000000010"
 CASES, PACKS_PER_CASE, DEPTH = 10_000, 100, 100_000
 
 
-def replace_file(name, lines):
+def replace_file(name, lines, modified=None):
     with open("draft", "w") as draft:
         draft.writelines(line + "\n" for line in lines)
+    if modified:
+        os.utime("draft", (modified, modified))
     os.replace("draft", name)
 
 
@@ -94,6 +96,23 @@ def check_damaged_barcodes():
             expect(scanner.recv(2000)[:7], b"HOLD 1 ")
 
 
+def check_recalls_of_one_size_and_time():
+    def recall(batch):
+        replace_file("recalls.csv", ["product,batch", f"{PACK},{batch}"], modified=1_000_000_000)
+
+    recall("NONE")
+    expect(scan("sound"), ["SHIP 1"])
+    recall("GOOD")
+    expect(scan("sound")[0], "OPEN 1 1 1")
+    recall("NONE")
+    expect(scan("sound"), ["SHIP 1"])
+
+    # On ext4, the second of these gets the inode that the server last read.
+    recall("NEXT")
+    recall("GOOD")
+    expect(scan("sound")[0], "OPEN 1 1 1")
+
+
 def check_half_written_recalls():
     with open("recalls.csv", "w") as recalls:
         recalls.write("product,batch\n")
@@ -128,6 +147,7 @@ def main():
                 check_largest_cartons,
                 check_many_packers,
                 check_damaged_barcodes,
+                check_recalls_of_one_size_and_time,
                 check_half_written_recalls,
             ]:
                 began = time.monotonic()

@@ -1,0 +1,62 @@
+import file_details
+import system { FakeDisk, FileTime }
+
+with Fs, Disk, FileInfo, FileControl = FakeDisk.new()
+
+const long_ago = FileTime.from_seconds(1_000_000_000)
+
+data NotANumber {}
+
+NotANumber is Shown {
+  fn text(self) -> Text { "it isn't a number" }
+}
+
+fn current_number(edit file: WatchedFile<Int>) -> Int? {
+  file.refresh(text => text.to_int() else fail NotANumber {})
+  file.contents
+}
+
+// Writes in place and puts the time back, as `cp -p` does.
+fn write_backdated(path: Path, text: Str) {
+  io.open_to_write(path).write_at(0, text)
+  file_details.set_times(path, long_ago, long_ago)
+}
+
+test "a version of the same size and time counts, whether it's renamed or copied into place" {
+  write_backdated("watched", "1")
+  var file = WatchedFile.new<Int>("watched")
+  expect current_number(edit file) == 1
+
+  if each("renamed", "copied") == "renamed" {
+    write_backdated("draft", "2")
+    io.rename("draft", "watched")
+  } else {
+    write_backdated("watched", "2")
+  }
+
+  expect current_number(edit file) == 2
+}
+
+test "a link that's turned to a file which only differs by its inode counts" {
+  write_backdated("first", "1")
+  write_backdated("second", "2")
+  file_details.make_symlink("first", "watched")
+  var file = WatchedFile.new<Int>("watched")
+  expect current_number(edit file) == 1
+
+  io.remove("watched")
+  file_details.make_symlink("second", "watched")
+  expect current_number(edit file) == 2
+}
+
+test "a file that hasn't changed isn't read again, whether or not it parsed" {
+  text = each("1", "one")
+  io.save("watched", text)
+  var file = WatchedFile.new<Int>("watched")
+  expect current_number(edit file) == text.to_int()
+
+  // A read would have waited for the file to settle.
+  began = Clock.monotonic()
+  expect current_number(edit file) == text.to_int()
+  expect Clock.monotonic() - began < settling_time
+}
