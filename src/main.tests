@@ -135,6 +135,15 @@ test "a recall counts from the next scan, and so does lifting it" {
   })
 }
 
+test "a change to a customer's shelf life, or to the field table, counts from the next scan" {
+  with_server(() => {
+    write_file("records/customers.csv", customers_csv.replace("1001,0", "1001,2000"))
+    expect scan_sound_case() == "HOLD 1 short-dated\n"
+    write_file("records/fields.csv", fields_csv.replace("21,serial", "22,serial"))
+    expect scan_sound_case() == "HOLD 1 unreadable unknown-field\n"
+  })
+}
+
 test "an opened case ships once the record shows that its bad pack is out" {
   with_server(() => {
     scan = "SCAN 1 1001 {case_barcode("mixed")}"
@@ -178,6 +187,19 @@ test "a file that changes while it's being read isn't used" {
 
     expect reply == unavailable
     expect scan_sound_case().starts_with("OPEN 1 1 1\nrecalled ")
+  })
+}
+
+test "a recall that's made while another file loads counts for the scan that's waiting" {
+  path = "records/{each("stock", "fields", "customers")}.csv"
+  with_server(() => {
+    write_file(path, read_file(path) else panic("the server started with it"))
+    (reply, _) = tasks.all(scan_sound_case, () => {
+      _ = tasks.sleep(10ms)
+      write_file("records/recalls.csv", "product,batch\n{pack_gtin},B1\n")
+    })
+
+    expect reply.starts_with("OPEN 1 1 1\nrecalled ")
   })
 }
 

@@ -28,9 +28,20 @@ pub fn RecordFolder.new(folder: Path) -> RecordFolder {
   }
 }
 
+spec fn has_refreshed_all_but_recalls() -> Bool {
+  WatchedFile<Stock>.refresh returned _
+    and WatchedFile<FieldTable>.refresh returned _
+    and WatchedFile<Customers>.refresh returned _
+}
+
 // Reads whichever files have changed.
 pub fn RecordFolder.refresh(edit self) {
-  // The stock goes first, so that a recall that's made while it loads still counts.
+  // Every file is looked at, and the recalls come last, so that a recall that's made while another
+  // file loads still counts.
+  claim before WatchedFile<Recalls>.refresh(_, _) { has_refreshed_all_but_recalls() }
+  claim before WatchedFile.refresh(_, _) { WatchedFile<Recalls>.refresh never called }
+  claim WatchedFile<Recalls>.refresh called
+
   @stock.refresh(Stock.parse)
   @fields.refresh(FieldTable.parse)
   @customers.refresh(Customers.parse)
