@@ -50,6 +50,12 @@ pub fn RecordFolder.refresh(edit self) {
 
 // Returns none if any file couldn't be used at the last refresh. The log says why.
 pub fn RecordFolder.records(self) -> Records? {
+  claim (result is not none)
+    == (@fields.contents is not none
+      and @customers.contents is not none
+      and @recalls.contents is not none
+      and @stock.contents is not none)
+
   Records {
     fields: try @fields.contents,
     customers: try @customers.contents,

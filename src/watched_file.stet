@@ -37,6 +37,22 @@ pub fn WatchedFile.new<T: Owned>(path: Path) -> WatchedFile<T> { WatchedFile { p
 // Reads the file again if it has changed. A read that fails is tried again at the next refresh, but
 // a version that doesn't parse isn't.
 pub fn WatchedFile.refresh<T: Owned, E: Shown>(edit self, parse: fn(Str) -> T fails E) {
+  // What the file said before is only kept if it's unchanged.
+  claim if @contents is some(contents) {
+    (WatchedFile.is_unchanged returned true and identical(@contents, old @contents))
+      or any read_whole(path) returned (version, bytes) {
+        path == @path
+          and version == @parsed_version
+          and bytes.utf8() is some(text)
+          and identical(contents, parse(text))
+      }
+  }
+
+  // A file that can be read and parsed is used.
+  claim every read_whole(_) returned whole {
+    if whole.1.utf8() is some(text) and parse(text) succeeds { @contents is not none }
+  }
+
   if @is_unchanged() { return }
 
   @contents = none
@@ -50,6 +66,17 @@ pub fn WatchedFile.refresh<T: Owned, E: Shown>(edit self, parse: fn(Str) -> T fa
 }
 
 fn WatchedFile.is_unchanged<T: Owned>(self) -> Bool {
+  claim if result {
+    @parsed_version is some(parsed)
+      and any file_details.metadata(path, follows_links) returned some(now) {
+        path == @path
+          and follows_links
+          and (now.size, now.modified, now.changed)
+            == (parsed.size, parsed.modified, parsed.changed)
+          and (now.device, now.inode) == (parsed.device, parsed.inode)
+      }
+  }
+
   // Whatever is wrong, the read that follows will report it.
   found = file_details.metadata(@path, follow: true) catch _ { return false }
   found is some(metadata) and Version.of(metadata) == @parsed_version
@@ -63,8 +90,13 @@ fn WatchedFile.log_problem<T: Owned>(edit self, problem: Str) {
 
 // Fails if the file is being written, since the first half of a list of recalls is a valid list.
 fn read_whole(path: Path) -> (Version, List<u8>) fails io.Error {
+  claim before io.File.read_all(_, _) {
+    any io.is_open_for_writing(asked) returned is_open { asked == path and is_open != true }
+  }
+
   file = io.open(path)
   file.fail_if_changed(() => {
+    // This comes before the wait, so that any write after the read has a later time.
     version = Version.of(file_details.metadata_of(file))
     if tasks.sleep(settling_time) is not :woke { fail io.error(path, :canceled) }
     if io.is_open_for_writing(path) == true { fail io.error(path, :busy) }
