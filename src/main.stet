@@ -32,15 +32,21 @@ data Options is cli.Cli {
 fn date_in_morocco(moment: Moment) -> time.Date { morocco.to_local(moment).date }
 
 fn judge_scan(records: Records, scan: Scan, today: time.Date) -> Verdict {
+  spec shelf_life = records.customers.min_shelf_life_of(scan.customer)
+
   // Only `verdict.judge` can clear a carton, and it's given this customer's shelf life.
   claim if result is not :hold(_) {
-    records.customers.min_shelf_life_of(scan.customer) is some(days)
-      and result
-        == verdict.judge(
-          records.stock,
-          barcode.parse(records.fields, scan.barcode, today),
-          Criteria { recalls: records.recalls, today, min_shelf_life: days },
-        )
+    shelf_life is not none and barcode.parse(records.fields, scan.barcode, today) succeeds
+  }
+
+  // Whenever the customer is known and the barcode can be read, its verdict stands.
+  claim if shelf_life is some(days)
+      and barcode.parse(records.fields, scan.barcode, today) returns scanned {
+    result == verdict.judge(records.stock, scanned, Criteria {
+      recalls: records.recalls,
+      today,
+      min_shelf_life: days,
+    })
   }
 
   min_shelf_life =
@@ -57,6 +63,22 @@ fn judge_scan(records: Records, scan: Scan, today: time.Date) -> Verdict {
 }
 
 fn answer(edit folder: RecordFolder, request: Request) -> Text {
+  // The files and then the clock are read for each scan, since loading can last past midnight.
+  claim if request.scan is not none {
+    any RecordFolder.refresh(refreshed) returned _ { identical(refreshed, folder) }
+  }
+
+  claim before Clock.now() { RecordFolder.refresh returned _ }
+
+  // The reply has this request's tag, and the verdict on its scan by those files on that day.
+  claim match (request.scan, folder.records()) {
+    (none, _) => result == protocol.reply(request.tag, :hold(:bad_request))
+    (_, none) => result == protocol.reply(request.tag, :hold(:records_unavailable))
+    (some(scan), some(records)) => any Clock.now() returned now {
+      result == protocol.reply(request.tag, judge_scan(records, scan, morocco.to_local(now).date))
+    }
+  }
+
   scan = request.scan else return protocol.reply(request.tag, :hold(:bad_request))
   folder.refresh()
   records = folder.records() else return protocol.reply(request.tag, :hold(:records_unavailable))

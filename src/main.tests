@@ -70,6 +70,21 @@ test "which packs have to come out depends on the customer" {
   })
 }
 
+test "a customer may ask for any shelf life, and gets a case that has exactly that much" {
+  // From 2027-03-01, the sound case has 1,036 days left.
+  (days, reply) = each(
+    (365, "SHIP 1\n"),
+    (366, "SHIP 1\n"),
+    (1036, "SHIP 1\n"),
+    (1037, "HOLD 1 short-dated\n"),
+    (Int.max_value(), "HOLD 1 short-dated\n"),
+  )
+  with_server(() => {
+    write_file("records/customers.csv", "{customers_csv}7,{days}\n")
+    expect send("SCAN 1 7 {case_barcode("sound")}") == reply
+  })
+}
+
 test "a hold gives its reason" {
   with_server(() => {
     expect send("SCAN 1 1001") == "HOLD 1 bad-request\n"
