@@ -18,6 +18,15 @@ import ./protocol { Request, Scan }
 import ./records { RecordFolder, Records }
 import ./verdict { Verdict }
 
+// Only `serve` replies, and only to the networks that --scanners lists.
+claim never uses Udp.reply except [serve]
+
+claim before serve(_, scanners, _) {
+  any cli.read<Options>(_, _, _, _, _) returned options {
+    addr.parse_nets(options.scanners) returns listed and listed == scanners
+  }
+}
+
 // A day begins and ends by the warehouse's clocks, however the machine is set up.
 const morocco: zone.Zone = tzdata.load("Africa/Casablanca") else panic("tzdata has every zone")
 
@@ -88,12 +97,32 @@ fn answer(edit folder: RecordFolder, request: Request) -> Text {
 // A reply can be many times the size of its request. If any sender got one, a forged address could
 // aim a flood of them at a stranger.
 fn is_scanner(sender: net.Peer, scanners: [addr.Net]) -> Bool {
+  claim result
+    == (sender.endpoint() is some(endpoint)
+      and any network in scanners { network.contains(endpoint.address) })
+
   sender.endpoint() is some(endpoint)
     and scanners.any(network => network.contains(endpoint.address))
 }
 
 // Answers scans in the order that they arrive, until it's canceled or the socket fails.
 fn serve(socket: net.Socket, scanners: [addr.Net], edit folder: RecordFolder) {
+  // A reply only goes to a scanner, and to the one that sent the latest datagram.
+  claim before Udp.reply(_, to, _) {
+    is_scanner(to, scanners) and last Udp.receive returned :ok(_, sender) and to == sender
+  }
+
+  // It's the answer to that datagram, and not to an earlier one.
+  claim before answer(_, request) {
+    last Udp.receive(_, datagram, _) returned :ok(_, _)
+      and protocol.parse_request(datagram) == request
+  }
+
+  claim before Udp.reply(_, _, bytes) { last answer returned text and bytes == text.bytes }
+  claim before Udp.reply(_, _, _) {
+    after Udp.receive(_, _, _) returned _ { answer returned _ }
+  }
+
   loop {
     var datagram = List<u8>()
     match Udp.receive(socket, edit datagram, protocol.max_request_size) {

@@ -1,4 +1,5 @@
 // These tests run the real main on a simulated disk, network and clock.
+import net { fake_sender }
 import tasks
 import server/scenarios {
   checkpoint, move_clock, read_file, remove_file, run_command, send_sigterm, udp_connect_to,
@@ -28,21 +29,22 @@ fn stock_csv() -> Text {
   stock_header + rows.join("")
 }
 
+const usual_options: List<Str> = ["--listen", "127.0.0.1:8090", "--records", "records"]
+
+fn record_files(stock: Str) -> List<(Str, [u8])> {
+  [
+    ("records/fields.csv", fields_csv),
+    ("records/customers.csv", customers_csv),
+    ("records/recalls.csv", recalls_csv),
+    ("records/stock.csv", stock),
+  ]
+}
+
 fn with_server(options: [Str] = [], scenario: fn()) {
-  scenarios.run(
-    main,
-    settings: ["--listen", "127.0.0.1:8090", "--records", "records"] + options,
-    files: [
-      ("records/fields.csv", fields_csv),
-      ("records/customers.csv", customers_csv),
-      ("records/recalls.csv", recalls_csv),
-      ("records/stock.csv", stock_csv()),
-    ],
-    () => {
-      udp_connect_to("scanner", 8090)
-      scenario()
-    },
-  )
+  scenarios.run(main, settings: usual_options + options, files: record_files(stock_csv()), () => {
+    udp_connect_to("scanner", 8090)
+    scenario()
+  })
 }
 
 fn case_barcode(serial: Str, batch: Str = "B1", expiry: Str = "291231") -> Text {
@@ -237,6 +239,91 @@ test "a datagram that isn't a request, or is too long, gets no reply" {
 test "only a sender in one of the scanners' networks is answered" {
   (networks, reply) = each(("10.20.0.0/24", ""), ("10.20.0.0/24,127.0.0.1/32", "SHIP 1\n"))
   with_server(["--scanners", networks], () => { expect scan_sound_case() == reply })
+}
+
+// A network on which every datagram seems to come from `seeming`.
+type Disguise { seeming: net.Peer, real: net.Peer? = none }
+
+Disguise is Udp {
+  forward listen,
+    connect,
+    connect_public,
+    write,
+    write_all,
+    send,
+    send_public,
+    receive_now,
+    reply_all,
+    close
+
+  fn receive(edit self, socket: net.Socket, edit into: List<u8>, max_bytes: Int) -> Udp.receive {
+    received = Udp.receive(socket, edit into, max_bytes)
+    :ok(size, sender) = received else return received
+    @real = sender
+    :ok(size, @seeming)
+  }
+
+  fn reply(self, socket: net.Socket, _to: net.Peer, bytes: [u8]) -> Udp.reply {
+    Udp.reply(socket, @real else panic("a reply follows a datagram"), bytes)
+  }
+}
+
+fn expect_by_default(address: Str, reply: Str) {
+  seeming = fake_sender((addr.parse(address) else panic("not an address")).bytes(), 5000)
+  scenarios.run(
+    () => with Udp = Disguise { seeming } { main() },
+    settings: usual_options,
+    files: record_files(stock_csv()),
+    () => {
+      udp_connect_to("scanner", 8090)
+      expect scan_sound_case() == reply
+    },
+  )
+}
+
+test "by default, a public address gets no reply" {
+  // Most of these are next to a private network.
+  address = each(
+    "8.8.8.8",
+    "9.255.255.255",
+    "11.0.0.0",
+    "126.255.255.255",
+    "128.0.0.0",
+    "172.15.255.255",
+    "172.32.0.0",
+    "192.167.255.255",
+    "192.169.0.0",
+    "::ffff:8.8.8.8",
+    "64:ff9b::10.0.0.1",
+    "2001:4860:4860::8888",
+    "fbff:ffff::1",
+    "fe00::",
+  )
+  expect_by_default(address, "")
+}
+
+test "by default, all of each private network is answered" {
+  address = each(
+    "10.0.0.0",
+    "10.255.255.255",
+    "127.255.255.255",
+    "172.16.0.0",
+    "172.31.255.255",
+    "192.168.0.0",
+    "192.168.255.255",
+    "::ffff:10.0.0.1",
+    "::1",
+    "fc00::",
+    "fdff:ffff::1",
+  )
+  expect_by_default(address, "SHIP 1\n")
+}
+
+test "each default network is loopback or private from end to end" {
+  for network in addr.parse_nets(private_networks) {
+    expect network.first.scope() is :loopback | :private
+    expect network.last().scope() == network.first.scope()
+  }
 }
 
 test "the server doesn't start with a mistyped network" {
