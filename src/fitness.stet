@@ -17,9 +17,19 @@ pub spec fn Criteria.is_fit(self, label: Label) -> Bool {
   not @recalls.covers(label) and label.expiry.day_number() >= @today.day_number() + @min_shelf_life
 }
 
+// A label may have several faults.
+pub spec fn Criteria.has_fault(self, label: Label, fault: Fault) -> Bool {
+  match fault {
+    :recalled => @recalls.covers(label)
+    :expired => label.expiry < @today
+    :short_dated => label.expiry.day_number() < @today.day_number() + @min_shelf_life
+  }
+}
+
 pub fn Criteria.fault_of(self, label: Label) -> Fault? {
   claim (result is none) == @is_fit(label)
   claim (result == :recalled) == @recalls.covers(label)
+  claim (result == :expired) == (@has_fault(label, :expired) and not @has_fault(label, :recalled))
 
   // Whatever the customer will accept, nothing that has expired is passed.
   claim if label.expiry < @today { result == :expired or result == :recalled }
@@ -33,6 +43,9 @@ pub fn Criteria.fault_of(self, label: Label) -> Fault? {
 pub fn worse(first: Fault?, second: Fault?) -> Fault? {
   claim (result is none) == (first is none and second is none)
   claim (result == :recalled) == (first == :recalled or second == :recalled)
+  claim if result != :recalled {
+    (result == :expired) == (first == :expired or second == :expired)
+  }
 
   if (first?.severity else 0) >= (second?.severity else 0) { first } else { second }
 }

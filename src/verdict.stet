@@ -44,11 +44,40 @@ spec fn is_affected(carton: Carton, position: Int, criteria: Criteria) -> Bool {
     or (position > 0 and is_affected(carton, item.parent, criteria))
 }
 
-// The packs that are affected, among the carton's first `count` items.
-spec fn affected_packs(carton: Carton, count: Int, criteria: Criteria) -> [Entry] {
+// Whether the item at `position` has this fault, or is inside a case that has.
+spec fn suffers(carton: Carton, position: Int, criteria: Criteria, fault: Fault) -> Bool {
+  decreases position
+
+  item = carton.items.get(position) else return false
+  criteria.has_fault(item.entry.label, fault)
+    or (position > 0 and suffers(carton, item.parent, criteria, fault))
+}
+
+// What an affected item is listed as.
+spec fn worst_fault(carton: Carton, position: Int, criteria: Criteria) -> Fault {
+  if suffers(carton, position, criteria, :recalled) { return :recalled }
+  if suffers(carton, position, criteria, :expired) { :expired } else { :short_dated }
+}
+
+// Where the affected packs are, among the carton's first `count` items.
+spec fn affected_positions(carton: Carton, count: Int, criteria: Criteria) -> [Int] {
   range_list(0, count)
     .filter(at => carton.items[at].entry.holds == 0 and is_affected(carton, at, criteria))
-    .map(at => carton.items[at].entry)
+}
+
+spec fn affected_packs(carton: Carton, count: Int, criteria: Criteria) -> [Entry] {
+  affected_positions(carton, count, criteria).map(at => carton.items[at].entry)
+}
+
+spec fn worst_faults(carton: Carton, count: Int, criteria: Criteria) -> [Fault] {
+  affected_positions(carton, count, criteria).map(at => worst_fault(carton, at, criteria))
+}
+
+// A short-dated pack can go back on the shelf, so one that's recalled or expired can't pass for it.
+spec fn hides_nothing(removal: Removal, criteria: Criteria) -> Bool {
+  label = removal.pack.label
+  (if criteria.recalls.covers(label) { removal.fault is :recalled })
+    and if label.expiry < criteria.today { removal.fault is not :short_dated }
 }
 
 pub fn judge(stock: Stock, scanned: Label, criteria: Criteria) -> Verdict {
@@ -74,7 +103,18 @@ pub fn judge(stock: Stock, scanned: Label, criteria: Criteria) -> Verdict {
       and removals.map(removal => removal.pack) == affected_packs(found, found.items.size, criteria)
   }
 
-  // The scanned carton is never one of them.
+  // Each is listed with the worst fault of its own and its cases'.
+  claim if result is :open(removals) and carton is some(found) {
+    removals.map(removal => removal.fault) == worst_faults(found, found.items.size, criteria)
+      and every removal in removals { hides_nothing(removal, criteria) }
+  }
+
+  // A pack that's scanned by itself is held with its own fault, wherever the record has it.
+  claim if stock.entry(scanned.id)?.label == scanned and criteria.fault_of(scanned) is some(fault) {
+    result is :hold(:unfit(named)) and named == fault
+  }
+
+  // The scanned carton is never one of the packs to remove.
   claim if result is :open(removals) {
     every removal in removals { removal.pack.inside is not none }
   }
@@ -99,6 +139,9 @@ fn judge_contents(carton: Carton, criteria: Criteria) -> Verdict {
     not removals.is_empty()
       and removals.map(removal => removal.pack)
         == affected_packs(carton, carton.items.size, criteria)
+      and removals.map(removal => removal.fault)
+        == worst_faults(carton, carton.items.size, criteria)
+      and every removal in removals { hides_nothing(removal, criteria) }
   }
 
   if carton.items.first_where(item => item.recorded_inside != item.entry.holds) is some(item) {
@@ -115,15 +158,23 @@ fn packs_to_remove(carton: Carton, criteria: Criteria) -> List<Removal> {
   from carton
 
   claim result.map(removal => removal.pack) == affected_packs(carton, carton.items.size, criteria)
+  claim result.map(removal => removal.fault) == worst_faults(carton, carton.items.size, criteria)
+  claim every removal in result { hides_nothing(removal, criteria) }
 
   var faults = List<Fault?>(), removals = List<Removal>()
   for position, item in carton.items {
     invariant faults.size == position
     invariant every at in 0..position {
       (faults[at] is not none) == is_affected(carton, at, criteria)
+        and (faults[at] == :recalled) == suffers(carton, at, criteria, :recalled)
+        and if faults[at] != :recalled {
+          (faults[at] == :expired) == suffers(carton, at, criteria, :expired)
+        }
     }
 
     invariant removals.map(removal => removal.pack) == affected_packs(carton, position, criteria)
+    invariant removals.map(removal => removal.fault) == worst_faults(carton, position, criteria)
+    invariant every removal in removals { hides_nothing(removal, criteria) }
 
     inherited = if position == 0 { none } else { faults[item.parent] }
     fault = worse(criteria.fault_of(item.entry.label), inherited)
