@@ -1,5 +1,6 @@
 // The datagrams that a scanner and the server exchange. README.md describes them.
 import ./customers { CustomerNumber }
+import ./fitness { Fault }
 import ./verdict { HoldReason, Removal, Verdict }
 
 pub const max_request_size = 4096
@@ -38,6 +39,12 @@ pub fn reply(tag: Tag, verdict: Verdict) -> Text {
   // The total is of all the packs to remove, and not just those that are listed.
   claim if verdict is :open(removals) { result.starts_with("OPEN {tag} {removals.size} ") }
 
+  // The lines are those of the first ten packs to remove, or of all if there are fewer.
+  claim if verdict is :open(removals) {
+    count = min(removals.size, 10)
+    result == "OPEN {tag} {removals.size} {count}\n" + removals[..count].map(removal_line).join("")
+  }
+
   match verdict {
     :ship => "SHIP {tag}\n"
     :hold(reason) => "HOLD {tag} {reason_words(reason)}\n"
@@ -67,7 +74,21 @@ fn reason_words(reason: HoldReason) -> Text {
   }
 }
 
+spec fn spelling(fault: Fault) -> Str {
+  match fault {
+    :recalled => "recalled"
+    :expired => "expired"
+    :short_dated => "short-dated"
+  }
+}
+
 fn removal_line(removal: Removal) -> Text {
+  // A line has the pack's fault, its own label, and the case that it's directly in.
+  spec pack = removal.pack.label
+  claim removal.pack.inside is some(around)
+    and result
+      == "{spelling(removal.fault)} {pack.id.product} {pack.id.serial} {pack.batch} {pack.expiry} {around.product} {around.serial}\n"
+
   label = removal.pack.label
   case_id = removal.pack.inside else panic("a pack that's removed is in a case")
   "{removal.fault.word} {label.id} {label.batch} {label.expiry} {case_id}\n"

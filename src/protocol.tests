@@ -1,4 +1,4 @@
-import ./helpers { case_id, date, pack_id }
+import ./helpers { case_gtin, case_id, date, pack_gtin, pack_id }
 import ./label { Label }
 import ./stock { Entry }
 
@@ -31,6 +31,27 @@ test "a shortened list still has the exact total" {
   lines = open_reply("7", total).lines()
   expect lines[0] == "OPEN 7 {total} {listed}"
   expect lines.size == 1 + listed
+}
+
+test "the lines name the first ten packs to remove, each with its own fault and case" {
+  var packs = List<Entry>()
+  for number in 0..12 {
+    label = Label { id: pack_id("p{number}"), batch: "B{number}", expiry: date("2027-04-01") }
+    packs.push(Entry { label, holds: 0, inside: case_id("c{number}") })
+  }
+
+  var removals = List<Removal>()
+  for number, pack in packs {
+    removals.push(Removal { pack, fault: Fault.all[number % 3] })
+  }
+
+  var expected = "OPEN 7 12 10\n"
+  for number in 0..10 {
+    word = ["short-dated", "expired", "recalled"][number % 3]
+    expected.add("{word} {pack_gtin} p{number} B{number} 2027-04-01 {case_gtin} c{number}\n")
+  }
+
+  expect reply("7", :open(removals)) == expected
 }
 
 test "the longest reply fits in one small datagram" {
