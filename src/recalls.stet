@@ -35,7 +35,17 @@ pub fn Recalls.of(list: [Recall]) -> Recalls {
   recalls
 }
 
-pub fn Recalls.parse(text: Str) -> Recalls { Recalls.of(csv.decode<Recall>(text, ',')) }
+pub fn Recalls.parse(text: Str) -> Recalls {
+  // The same goes for the rows of the file.
+  claim if succeeds { csv.decode<Recall>(text, ',') succeeds }
+  claim if csv.decode<Recall>(text, ',') returns rows {
+    succeeds and every label: Label {
+      result.covers(label) == rows.any(recall => recall.names(label))
+    }
+  }
+
+  Recalls.of(csv.decode<Recall>(text, ','))
+}
 
 pub fn Recalls.covers(self, label: Label) -> Bool {
   @products.has(label.id.product) or @batches.has((label.id.product, label.batch.upper_ascii()))

@@ -206,7 +206,20 @@ data Row is csv.Csv {
   case_serial: Code?,
 }
 
+spec fn Row.describes(self, entry: Entry) -> Bool {
+  entry.label.id.product == @product
+    and entry.label.id.serial == @serial
+    and entry.label.batch == @batch
+    and entry.label.expiry == @expiry
+    and entry.holds == @holds
+    and entry.inside?.product == @case_product
+    and entry.inside?.serial == @case_serial
+}
+
 fn Row.entry(self) -> Entry fails StockError {
+  claim succeeds == ((@case_product is none) == (@case_serial is none))
+  claim if succeeds { @describes(result) }
+
   id = Id { product: @product, serial: @serial }
   inside: Id? = match (@case_product, @case_serial) {
     (some(product), some(serial)) => Id { product, serial }
@@ -218,6 +231,22 @@ fn Row.entry(self) -> Entry fails StockError {
 }
 
 pub fn Stock.parse(text: Str) -> Stock {
+  // Each row of the file is on record just as it's written, and nothing else is.
+  claim if succeeds {
+    every row in csv.decode<Row>(text, ',') {
+      result.entry(Id { product: row.product, serial: row.serial }) is some(entry)
+        and row.describes(entry)
+    }
+  }
+
+  claim if succeeds {
+    every id: Id {
+      if result.entry(id) is some(entry) {
+        csv.decode<Row>(text, ',').any(row => row.describes(entry))
+      }
+    }
+  }
+
   entries = csv.decode<Row>(text, ',').map(row => row.entry())
   Stock.of(entries)
 }

@@ -1,4 +1,4 @@
-import ./helpers { case_gtin, case_id, case_row, pack_gtin, pack_id, pack_row, stock_header }
+import ./helpers { case_gtin, case_id, case_row, date, pack_gtin, pack_id, pack_row, stock_header }
 
 fn stock_of(rows: [Text]) -> Stock { Stock.parse(stock_header + rows.join("")) }
 
@@ -43,6 +43,38 @@ test "a case can't be inside itself, however far round" {
     case_row("a", 2, inside: "b"),
     case_row("b", 1, inside: "a"),
   ]) fails :inside_itself(Id { serial: "a" | "b", .. })
+}
+
+// Whether going outward from `start` ends at something that's listed, and is in no case.
+fn has_outermost_case(parents: [Int?], start: Int) -> Bool {
+  var at = start
+  for _ in parents { at = (parents.get(at) else return false) else return true }
+
+  false
+}
+
+test "four rows are accepted exactly when each leads out to a listed case" {
+  // There's no row 4.
+  choices: List<Int?> = [none, 0, 1, 2, 3, 4]
+  for drawn in 0..choices.size.pow(4) {
+    parents = List.filled_by(4, row => choices[drawn / choices.size.pow(row) % choices.size])
+    rows = List.filled_by(4, row => case_row("{row}", 1, parents[row].map(at => "{at}") else ""))
+    if [0, 1, 2, 3].all(row => has_outermost_case(parents, row)) {
+      expect stock_of(rows) succeeds
+    } else {
+      expect stock_of(rows) fails StockError.no_such_case(_) | StockError.inside_itself(_)
+    }
+  }
+}
+
+test "columns are found by their names, and any others are ignored" {
+  stock = Stock.parse("""
+    note,case_serial,case_product,holds,expiry,batch,serial,product
+    x,,,1,2029-01-31,B2,outer,{case_gtin}
+    y,outer,{case_gtin},0,2028-02-29,b1,s1,{pack_gtin}
+    """)
+  label = Label { id: pack_id("s1"), batch: "b1", expiry: date("2028-02-29") }
+  expect stock.entry(pack_id("s1")) == Entry { label, holds: 0, inside: case_id("outer") }
 }
 
 test "a pack whose case is only half named doesn't pass for a loose one" {
