@@ -15,8 +15,54 @@ pub type Unreadable =
 
 data Value { meaning: Meaning, bytes: [u8] }
 
+// Whether `digits` is YYMMDD for `date`, or is YYMM00 and `date` is the last of its month.
+spec fn spells_date(digits: [u8], date: time.Date, today: time.Date) -> Bool {
+  year_and_month = date.year % 100 * 10_000 + date.month * 100
+  is_last_day = time.Date.of(date.year, date.month, date.day + 1) is none
+  digits.size == 6
+    and today.year - 49 <= date.year <= today.year + 50
+    and digits.parse_digits(10) is some(number)
+    and (number == year_and_month + date.day or (is_last_day and number == year_and_month))
+}
+
+spec fn Value.agrees_with(self, label: Label, today: time.Date) -> Bool {
+  match @meaning {
+    :product => label.id.product.is_spelled(@bytes)
+    :batch => @bytes == label.batch.bytes
+    :expiry => spells_date(@bytes, label.expiry, today)
+    :serial => @bytes == label.id.serial.bytes
+    :other => true
+  }
+}
+
+// Whether `values` has the label's four fields, and nothing that contradicts them.
+spec fn describes(values: [Value], label: Label, today: time.Date) -> Bool {
+  (every meaning: Meaning {
+    meaning is :other or values.any(value => value.meaning == meaning)
+  })
+    and (every value in values { value.agrees_with(label, today) })
+    and every first in values {
+      every second in values {
+        if first.meaning == second.meaning and first.meaning is not :other {
+          first.bytes == second.bytes
+        }
+      }
+    }
+}
+
 // `today` settles the century of the expiry date.
 pub fn parse(table: FieldTable, barcode: [u8], today: time.Date) -> Label fails Unreadable {
+  // A barcode gives the label that its fields describe, and is only refused if there's none.
+  claim if succeeds {
+    describes(split(table, without_symbology(barcode)), result, today)
+  }
+
+  claim if split(table, without_symbology(barcode)) returns values {
+    every label: Label {
+      if describes(values, label, today) { succeeds and result == label }
+    }
+  }
+
   values = split(table, without_symbology(barcode))
   product = Product.parse(value_of(values, :product)) else fail :bad_value(:product)
   batch = parse_code(value_of(values, :batch)) else fail :bad_value(:batch)
@@ -64,6 +110,8 @@ fn parse_code(bytes: [u8]) -> Code? { Code.of(try bytes.utf8()) }
 // Reads YYMMDD as GS1 does. The year is from 49 before this one to 50 after, and day 00 is the last
 // of its month.
 fn parse_expiry(digits: [u8], today: time.Date) -> time.Date? {
+  claim every date: time.Date { (result == date) == spells_date(digits, date, today) }
+
   if digits.size != 6 { return none }
   number = try Size.of(try digits.parse_digits(10))
   earliest_year = today.year - 49

@@ -11,12 +11,27 @@ pub Product is Shown, FromText {
   fn read(text: Str) -> Product? { Product.parse(text) }
 }
 
+// From the right, GS1 weights the digits by 1, 3, 1, 3 and so on.
+spec fn weighted_sum(digits: [u8], count: Int) -> Int {
+  range_list(0, count).sum(place => (digits[digits.size - 1 - place] - '0') * (1 + place % 2 * 2))
+}
+
+pub spec fn Product.is_spelled(self, digits: [u8]) -> Bool {
+  digits.size is 8 | 12 | 13 | 14
+    and digits.parse_digits(10) == @number
+    and weighted_sum(digits, digits.size) % 10 == 0
+}
+
 // The check digit matters most in a recall, where a mistyped product would match nothing.
 pub fn Product.parse(digits: [u8]) -> Product? {
+  claim every product: Product { (result == product) == product.is_spelled(digits) }
+
   if digits.size is not 8 | 12 | 13 | 14 { return none }
   number = try Size.of(try digits.parse_digits(10))
   var total = 0
   for place, digit in digits.reversed() {
+    invariant total == weighted_sum(digits, place)
+
     total += (Int(digit) - '0') * if place % 2 == 0 { 1 } else { 3 }
   }
 
