@@ -1,6 +1,6 @@
 // Reads a label from the raw text of a GS1 barcode.
 import time
-import ./fields { FieldTable, Meaning }
+import ./fields { Field, FieldTable, Meaning }
 import ./label { Code, Id, Label, Product }
 
 // What a scanner sends for FNC1, which ends a field of variable length.
@@ -13,7 +13,7 @@ pub type Unreadable =
   | conflicting(Meaning)
   | missing(Meaning)
 
-data Value { meaning: Meaning, bytes: [u8] }
+data Value { field: read Field, bytes: [u8] }
 
 // Whether `digits` is YYMMDD for `date`, or is YYMM00 and `date` is the last of its month.
 spec fn spells_date(digits: [u8], date: time.Date, today: time.Date) -> Bool {
@@ -26,7 +26,7 @@ spec fn spells_date(digits: [u8], date: time.Date, today: time.Date) -> Bool {
 }
 
 spec fn Value.agrees_with(self, label: Label, today: time.Date) -> Bool {
-  match @meaning {
+  match @field.meaning {
     :product => label.id.product.is_spelled(@bytes)
     :batch => @bytes == label.batch.bytes
     :expiry => spells_date(@bytes, label.expiry, today)
@@ -38,12 +38,12 @@ spec fn Value.agrees_with(self, label: Label, today: time.Date) -> Bool {
 // Whether `values` has the label's four fields, and nothing that contradicts them.
 spec fn describes(values: [Value], label: Label, today: time.Date) -> Bool {
   (every meaning: Meaning {
-    meaning is :other or values.any(value => value.meaning == meaning)
+    meaning is :other or values.any(value => value.field.meaning == meaning)
   })
     and (every value in values { value.agrees_with(label, today) })
     and every first in values {
       every second in values {
-        if first.meaning == second.meaning and first.meaning is not :other {
+        if first.field.meaning == second.field.meaning and first.field.meaning is not :other {
           first.bytes == second.bytes
         }
       }
@@ -78,18 +78,76 @@ fn without_symbology(barcode: [u8]) -> [u8] {
 
 // A separator may also begin the barcode, or follow a field of fixed length.
 fn split(table: FieldTable, barcode: [u8]) -> List<Value> fails Unreadable {
-  var values = List<Value>()
-  for run in barcode.split(separator) {
-    var rest = run
-    while not rest.is_empty() {
-      field = table.field_at_start(rest) else fail :unknown_field
-      rest = rest[field.identifier.size..]
-      is_fixed = field.min_length == field.max_length
-      bytes = if is_fixed { rest.first_items(field.max_length) } else { rest }
-      if not field.min_length <= bytes.size <= field.max_length { fail :bad_length(field.meaning) }
-      values.push(Value { meaning: field.meaning, bytes })
-      rest = rest[bytes.size..]
+  from table, barcode
+
+  // The values are those of each run between separators, in order.
+  claim succeeds == every run in barcode.parts(separator) { split_run(table, run) succeeds }
+  claim if succeeds {
+    result == barcode.parts(separator).flat_map(run => split_run(table, run))
+  }
+
+  barcode.split(separator).list().flat_map(run => split_run(table, run))
+}
+
+// What a label's printer writes for these values.
+spec fn printed(values: [Value]) -> [u8] {
+  values.flat_map(value => value.field.identifier.bytes + value.bytes)
+}
+
+// Whether `run` is these values, each of a length that the table allows. Only the last can have a
+// variable length.
+spec fn spells(table: FieldTable, run: [u8], values: [Value]) -> Bool {
+  run == printed(values) and every at, value in values {
+    table.fields.has(value.field)
+      and value.field.min_length <= value.bytes.size <= value.field.max_length
+      and (value.field.min_length == value.field.max_length or at == values.size - 1)
+  }
+}
+
+fn split_run(table: FieldTable, run: [u8]) -> List<Value> fails Unreadable {
+  from table, run
+
+  // Every byte is accounted for, and whatever could be printed is read back.
+  claim if succeeds { spells(table, run, result) }
+  claim every sent: List<Value> {
+    if spells(table, run, sent) { succeeds and result == sent }
+  }
+
+  var values = List<Value>(), rest = run
+  while not rest.is_empty() {
+    invariant run == printed(values) + rest
+    invariant every at, value in values {
+      table.fields.has(value.field)
+        and value.field.min_length <= value.bytes.size <= value.field.max_length
+        and (value.field.min_length == value.field.max_length
+          or (at == values.size - 1 and rest.is_empty()))
     }
+
+    invariant every sent: List<Value> {
+      if spells(table, run, sent) {
+        values.size <= sent.size
+          and values == sent[..values.size]
+          and rest == printed(sent[values.size..])
+      }
+    }
+
+    prove every sent: List<Value> {
+      if spells(table, run, sent) {
+        values.size < sent.size
+          and rest
+            == sent[values.size].field.identifier.bytes
+              + sent[values.size].bytes
+              + printed(sent[values.size + 1..])
+      }
+    }
+
+    field = table.field_at_start(rest) else fail :unknown_field
+    rest = rest[field.identifier.size..]
+    is_fixed = field.min_length == field.max_length
+    bytes = if is_fixed { rest.first_items(field.max_length) } else { rest }
+    if not field.min_length <= bytes.size <= field.max_length { fail :bad_length(field.meaning) }
+    values.push(Value { field, bytes })
+    rest = rest[bytes.size..]
   }
 
   values
@@ -97,15 +155,19 @@ fn split(table: FieldTable, barcode: [u8]) -> List<Value> fails Unreadable {
 
 // GS1 lets a field repeat, as long as its value is the same.
 fn value_of(values: [Value], meaning: Meaning) -> [u8] fails Unreadable {
-  first = values.first_where(value => value.meaning == meaning) else fail :missing(meaning)
-  if values.any(value => value.meaning == meaning and value.bytes != first.bytes) {
+  first = values.first_where(value => value.field.meaning == meaning) else fail :missing(meaning)
+  if values.any(value => value.field.meaning == meaning and value.bytes != first.bytes) {
     fail :conflicting(meaning)
   }
 
   first.bytes
 }
 
-fn parse_code(bytes: [u8]) -> Code? { Code.of(try bytes.utf8()) }
+fn parse_code(bytes: [u8]) -> Code? {
+  claim every code: Code { (result == code) == (bytes == code.bytes) }
+
+  Code.of(try bytes.utf8())
+}
 
 // Reads YYMMDD as GS1 does. The year is from 49 before this one to 50 after, and day 00 is the last
 // of its month.
