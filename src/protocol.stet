@@ -17,15 +17,44 @@ pub data Scan { customer: CustomerNumber, barcode: List<u8> }
 // `scan` is none if what follows the tag is malformed.
 pub data Request { tag: Tag, scan: Scan? }
 
+// Whether `bytes` is the customer's number, a space and the barcode.
+spec fn spells(bytes: [u8], scan: Scan) -> Bool {
+  space = bytes.size - scan.barcode.size - 1
+  space >= 0
+    and bytes[..space].parse_digits(10) == scan.customer
+    and bytes[space] == ' '
+    and bytes[space + 1..] == scan.barcode
+}
+
 // Returns none for a datagram that must get no reply. That includes every reply, or two servers
 // could be made to answer each other forever.
 pub fn parse_request(datagram: [u8]) -> Request? {
+  // The tag and the scan are the datagram's own.
+  claim if result is some(request) {
+    datagram.trim_end() == "SCAN {request.tag}".bytes or datagram.starts_with("SCAN {request.tag} ")
+  }
+
+  claim if result is some(request) and request.scan is some(scan) {
+    spells(datagram.trim_end()[request.tag.size + 6..], scan)
+  }
+
+  // Every request that's well formed is read.
+  claim every request: Request {
+    if request.scan is some(scan)
+        and datagram.trim_end().strip_prefix("SCAN {request.tag} ") is some(after_tag)
+        and spells(after_tag, scan) {
+      result == request
+    }
+  }
+
   line = datagram.trim_end()
   (tag, rest) = (try line.strip_prefix("SCAN ")).cut(' ')
   Request { tag: try Tag.of(try tag.utf8()), scan: parse_scan(rest else []) }
 }
 
 fn parse_scan(bytes: [u8]) -> Scan? {
+  claim every scan: Scan { (result == scan) == spells(bytes, scan) }
+
   (digits, barcode) = bytes.cut(' ')
   Scan { customer: try CustomerNumber.of(try digits.parse_digits(10)), barcode: try barcode }
 }
