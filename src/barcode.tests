@@ -44,6 +44,7 @@ test "an unreadable barcode says what's wrong" {
   expect scan("{start}10B7|21{"9".repeat(21)}") fails :bad_length(:serial)
   expect scan("01061180000000181728063010B7|21S1") fails :bad_value(:product)
   expect scan("{start}10B 7|21S1") fails :bad_value(:batch)
+  expect scan("{start}10B7|21S 1") fails :bad_value(:serial)
   expect scan("{start}10B7|21S1|10B8") fails :conflicting(:batch)
   expect scan("") fails Unreadable.missing(:product)
 }

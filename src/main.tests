@@ -194,6 +194,28 @@ test "nothing ships while a file is missing or damaged, and the log says so once
   })
 }
 
+test "a row that contradicts another stops every scan, and the log names it" {
+  (name, row, problem) = each(
+    ("fields", "1,other,1,5", "the identifiers 1 and 10 can't be told apart"),
+    ("customers", "1002,0", "customer 1002 is listed twice"),
+    ("stock", pack_row("p2")[..], "{pack_gtin} p2 is listed twice"),
+    (
+      "stock",
+      pack_row("p9", inside: "lost")[..],
+      "{case_gtin} lost has contents, but isn't listed",
+    ),
+    ("stock", case_row("ring", 1, inside: "ring")[..], "{case_gtin} ring is inside itself"),
+  )
+  with_server(() => {
+    path = "records/{name}.csv"
+    good = read_file(path) else panic("the server started with it")
+    since = checkpoint()
+    write_file(path, "{good}\n{row}")
+    expect scan_sound_case() == unavailable
+    expect since.log_lines().any(line => line.contains(problem))
+  })
+}
+
 test "a file that changes while it's being read isn't used" {
   with_server(() => {
     write_file("records/recalls.csv", "product,batch\n")

@@ -60,3 +60,33 @@ test "a file that hasn't changed isn't read again, whether or not it parsed" {
   expect current_number(edit file) == text.to_int()
   expect Clock.monotonic() - began < settling_time
 }
+
+test "whichever call of the disk fails, the old version isn't used, and the next refresh recovers" {
+  var file = WatchedFile.new<Int>("watched"), was_used = List<Bool>()
+  for good_calls in 0..20 {
+    io.save("watched", "{good_calls}")
+    Disk.failing_calls = [good_calls]
+    number = current_number(edit file)
+    expect number is none or number == good_calls
+    was_used.push(number is not none)
+
+    Disk.failing_calls = []
+    expect current_number(edit file) == good_calls
+  }
+
+  // The faults were felt, and went on past a refresh's last call.
+  expect was_used.has(false) and was_used.last() == true
+}
+
+test "a file isn't used while its writer has it open, and is once that has closed it" {
+  io.save("watched", "1")
+  var file = WatchedFile.new<Int>("watched")
+  expect current_number(edit file) == 1
+
+  writer = io.open_to_write("watched")
+  writer.write_at(0, "23")
+  expect current_number(edit file) is none
+
+  writer.close()
+  expect current_number(edit file) == 23
+}
