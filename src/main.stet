@@ -113,6 +113,7 @@ fn serve(socket: net.Socket, scanners: [addr.Net], edit folder: RecordFolder) {
   }
 
   // It's the answer to that datagram, and not to an earlier one.
+  claim before Udp.receive(_, buffer, _) { buffer.is_empty() }
   claim before answer(_, request) {
     last Udp.receive(_, datagram, _) returned :ok(_, _)
       and protocol.parse_request(datagram) == request
