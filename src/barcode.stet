@@ -115,6 +115,7 @@ fn split_run(table: FieldTable, run: [u8]) -> List<Value> fails Unreadable {
 
   var values = List<Value>(), rest = run
   while not rest.is_empty() {
+    // What has been read, followed by what's left, is the whole run.
     invariant run == printed(values) + rest
     invariant every at, value in values {
       table.fields.has(value.field)

@@ -35,7 +35,6 @@ pub fn Customers.parse(text: Str) -> Customers {
   rows = csv.decode<Row>(text, ',')
   var min_shelf_life = Map<CustomerNumber, Days>()
   for at, row in rows {
-    invariant has_no_repeats(rows[..at])
     invariant every done in rows[..at] {
       min_shelf_life.get(done.customer) == done.min_shelf_life_days
     }

@@ -143,7 +143,6 @@ pub fn Stock.of(entries: [Entry]) -> Stock fails StockError {
   var stock = Stock {}
   for row, _ in entries {
     invariant stock.has_only(entries)
-    invariant every done in 0..row { stock.entry(entries[done].label.id) is not none }
 
     missing = missing_rows(stock, entries, rows, row)
     for at, next in reverse missing {

@@ -197,9 +197,7 @@ proof fn unfit_means_a_pack_to_remove(carton: Carton, criteria: Criteria) {
   if carton.items.find_where(item => not criteria.is_fit(item.entry.label)) is some(unfit) {
     leads_to_a_pack(carton, unfit, criteria)
   } else {
-    prove every at in 0..carton.items.size { not is_affected(carton, at, criteria) } by {
-      unaffected_if_all_fit(carton, at, criteria)
-    }
+    prove every at in 0..carton.items.size { not is_affected(carton, at, criteria) }
   }
 }
 
@@ -216,16 +214,6 @@ proof fn leads_to_a_pack(carton: Carton, position: Int, criteria: Criteria) {
     leads_to_a_pack(carton, child, criteria)
   } else {
     prove carton.items[position].recorded_inside == 0
-  }
-}
-
-proof fn unaffected_if_all_fit(carton: Carton, position: Int, criteria: Criteria) {
-  require is_all_fit(carton, criteria), 0 <= position < carton.items.size
-  claim not is_affected(carton, position, criteria)
-  decreases position
-
-  if position > 0 {
-    unaffected_if_all_fit(carton, carton.items[position].parent, criteria)
   }
 }
 
