@@ -28,4 +28,5 @@ SPEC.md is a short brief. Each of these was decided on the side of not shipping.
 - Every pack in an unfit inner case has to be removed, and is listed with the worst fault of its own and its cases': recalled, then expired, then short-dated.
 - A recall of a case's product covers packs only while they're recorded in such a case. To stop loose ones too, recall the packs' own product.
 - One bad row makes its whole file unusable. That includes a repeated customer or serial number, a case that isn't listed, and a case that's inside itself.
+- A recall that's made while another file loads counts for the scan that's waiting.
 - A scan changes nothing, so a carton can be cleared again until it's taken out of the stock record.
