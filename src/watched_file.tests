@@ -90,3 +90,31 @@ test "a file isn't used while its writer has it open, and is once that has close
   writer.close()
   expect current_number(edit file) == 23
 }
+
+test "a file that's reached through a link isn't used while its writer has it open" {
+  writer = io.open_to_write("target")
+  writer.write_at(0, "2")
+  file_details.make_symlink("target", "watched")
+  var file = WatchedFile.new<Int>("watched")
+  expect current_number(edit file) is none
+
+  writer.write_at(1, "3")
+  writer.close()
+  expect current_number(edit file) == 23
+}
+
+test "a half-written file isn't used just because a whole one takes its name" {
+  writer = io.open_to_write("watched")
+  writer.write_at(0, "2")
+  var file = WatchedFile.new<Int>("watched")
+  (number, _) = tasks.all(
+    () => current_number(edit file),
+    () => {
+      _ = tasks.sleep(settling_time / 2)
+      io.save("watched", "45")
+    },
+  )
+
+  expect number == 45
+  writer.close()
+}

@@ -122,6 +122,15 @@ def check_half_written_recalls():
     expect(scan("sound")[0], "OPEN 1 1 1")
 
 
+def check_half_written_recalls_behind_a_link():
+    for target in ["today.csv", os.path.abspath("today.csv")]:
+        replace_file("today.csv", ["product,batch"])
+        os.remove("recalls.csv")
+        os.symlink(target, "recalls.csv")
+        expect(scan("sound"), ["SHIP 1"])
+        check_half_written_recalls()
+
+
 def check_stop_with_scans_waiting(server):
     with new_scanner() as scanner:
         for tag in range(1000):
@@ -149,6 +158,7 @@ def main():
                 check_damaged_barcodes,
                 check_recalls_of_one_size_and_time,
                 check_half_written_recalls,
+                check_half_written_recalls_behind_a_link,
             ]:
                 began = time.monotonic()
                 check()
