@@ -88,10 +88,23 @@ fn WatchedFile.log_problem<T: Owned>(edit self, problem: Str) {
   Log.line("can't use {@path.display()}: {problem}")
 }
 
+spec fn is_own_name(name: Path, file: io.File) -> Bool {
+  any file_details.metadata(path, follows_links) returned some(named) {
+    path == name
+      and not follows_links
+      and any file_details.metadata_of<io.File>(described) returned opened {
+        described == file and named.is_same_file(opened)
+      }
+  }
+}
+
 // Fails if the file is being written, since the first half of a list of recalls is a valid list.
 fn read_whole(path: Path) -> (Version, List<u8>) fails io.Error {
-  claim before io.File.read_all(_, _) {
-    any io.is_open_for_writing(asked) returned is_open { asked == path and is_open != true }
+  // The system is asked about the very file that's read, and not a link to it or its replacement.
+  claim before io.File.read_all(reading, _) {
+    any io.is_open_for_writing(asked) returned is_open {
+      is_open != true and is_own_name(asked, reading)
+    }
   }
 
   file = io.open(path)

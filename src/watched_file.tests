@@ -118,3 +118,58 @@ test "a half-written file isn't used just because a whole one takes its name" {
   expect number == 45
   writer.close()
 }
+
+// Has "watched" lead to the file that's called `name`.
+fn lead_to(name: Str, route: Str) {
+  target: Path = "./{name}"
+  match route {
+    "rename" => io.rename(target, "next")
+    "hard link" => file_details.make_hard_link(target, "next")
+    "link" => file_details.make_symlink(target, "next")
+    "absolute link" => file_details.make_symlink("/here/{name}", "next")
+    else => {
+      file_details.make_symlink(target, "./{name}-link")
+      file_details.make_symlink("./{name}-link", "next")
+    }
+  }
+
+  io.rename("next", "watched")
+}
+
+test "however a file is reached, and whatever becomes of its name, it's only used whole" {
+  route = each("rename", "hard link", "link", "absolute link", "two links")
+  event = each("nothing", "replaced", "replaced behind the links", "removed")
+  is_whole = each(true, false)
+
+  writer = io.open_to_write("first")
+  writer.write_at(0, "2")
+  if is_whole { io.save("first", "23") }
+  lead_to("first", route)
+
+  var file = WatchedFile.new<Int>("watched")
+  (number, _) = tasks.all(
+    () => current_number(edit file),
+    () => {
+      _ = tasks.sleep(settling_time / 2)
+      match event {
+        "replaced" => {
+          io.save("second", "45")
+          lead_to("second", route)
+        }
+        "replaced behind the links" => io.save("watched", "45")
+        "removed" => io.remove("watched")
+        else => {}
+      }
+    },
+  )
+
+  expected: Int? = match event {
+    "nothing" => if is_whole { 23 } else { none }
+    "removed" => none
+    else => 45
+  }
+
+  expect number == expected
+  expect current_number(edit file) == expected
+  writer.close()
+}
