@@ -29,4 +29,5 @@ SPEC.md is a short brief. Each of these was decided on the side of not shipping.
 - A recall of a case's product covers packs only while they're recorded in such a case. To stop loose ones too, recall the packs' own product.
 - One bad row makes its whole file unusable. That includes a repeated customer or serial number, a case that isn't listed, and a case that's inside itself.
 - A recall that's made while another file loads counts for the scan that's waiting.
+- A file that's replaced in the 20 ms before it's read is opened again. After five such tries, the scan is held.
 - A scan changes nothing, so a carton can be cleared again until it's taken out of the stock record.

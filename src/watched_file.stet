@@ -11,6 +11,9 @@ import unix
 // Longer than a tick of the disk's clock, so that any write after a read changes the file's time.
 const settling_time = 20ms
 
+// A file that's replaced during that wait is opened again, but a scan can't wait forever.
+const max_tries = 5
+
 // What tells one version of a file from the next. A writer can put `modified` back, and a disk
 // reuses inodes, but only the system can set `changed`.
 data Version { size: Int, modified: FileTime, changed: FileTime, device: Int, inode: Int }
@@ -107,12 +110,29 @@ fn read_whole(path: Path) -> (Version, List<u8>) fails io.Error {
     }
   }
 
+  // A name can change hands at any time, so it's checked once the system has answered.
+  claim before file_details.metadata(name, _) { last io.is_open_for_writing(name) returned _ }
+
+  for _ in 0..max_tries {
+    if read_unless_replaced(path) is some(whole) { return whole }
+  }
+
+  fail io.error(path, :changed)
+}
+
+// Returns none if `path` no longer leads to the file that was opened.
+fn read_unless_replaced(path: Path) -> (Version, List<u8>)? fails io.Error {
   file = io.open(path)
   file.fail_if_changed(() => {
     // This comes before the wait, so that any write after the read has a later time.
-    version = Version.of(file_details.metadata_of(file))
+    opened = file_details.metadata_of(file)
     if tasks.sleep(settling_time) is not :woke { fail io.error(path, :canceled) }
-    if io.is_open_for_writing(path) == true { fail io.error(path, :busy) }
-    (version, file.read_all())
+
+    // The system only answers for a name that's no link. This one is asked about, but never read.
+    name = system.any_path(io.real_path(path))
+    has_writer = io.is_open_for_writing(name)
+    if not (try file_details.metadata(name, follow: false)).is_same_file(opened) { return none }
+    if has_writer == true { fail io.error(path, :busy) }
+    (Version.of(opened), file.read_all())
   })
 }

@@ -1,4 +1,5 @@
 import file_details
+import sim
 import system { FakeDisk, FileTime }
 
 with Fs, Disk, FileInfo, FileControl = FakeDisk.new()
@@ -119,17 +120,16 @@ test "a half-written file isn't used just because a whole one takes its name" {
   writer.close()
 }
 
-// Has "watched" lead to the file that's called `name`.
-fn lead_to(name: Str, route: Str) {
-  target: Path = "./{name}"
+// Has "watched" lead to the file `target`.
+fn lead_to(target: Path, route: Str) {
   match route {
     "rename" => io.rename(target, "next")
     "hard link" => file_details.make_hard_link(target, "next")
     "link" => file_details.make_symlink(target, "next")
-    "absolute link" => file_details.make_symlink("/here/{name}", "next")
+    "absolute link" => file_details.make_symlink(system.any_path(io.real_path(target)), "next")
     else => {
-      file_details.make_symlink(target, "./{name}-link")
-      file_details.make_symlink("./{name}-link", "next")
+      file_details.make_symlink(target, "{target}-link")
+      file_details.make_symlink("{target}-link", "next")
     }
   }
 
@@ -137,6 +137,8 @@ fn lead_to(name: Str, route: Str) {
 }
 
 test "however a file is reached, and whatever becomes of its name, it's only used whole" {
+  // Each event takes several calls of the disk, which all have to fall within the wait.
+  sim.set_max_delay(0ms)
   route = each("rename", "hard link", "link", "absolute link", "two links")
   event = each("nothing", "replaced", "replaced behind the links", "removed")
   is_whole = each(true, false)
@@ -172,4 +174,20 @@ test "however a file is reached, and whatever becomes of its name, it's only use
   expect number == expected
   expect current_number(edit file) == expected
   writer.close()
+}
+
+test "a file that's replaced during every wait is given up on, and is used once that stops" {
+  io.save("watched", "0")
+  var file = WatchedFile.new<Int>("watched")
+  number = tasks.cancel_when(
+    () => current_number(edit file),
+    () => {
+      while tasks.sleep(1ms) is :woke {
+        io.save("watched", "1", durable: false) catch _ {}
+      }
+    },
+  )
+
+  expect number is none
+  expect current_number(edit file) == 1
 }
