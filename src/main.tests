@@ -355,6 +355,14 @@ test "the server doesn't start with a mistyped network" {
   })
 }
 
+test "the server doesn't start with no network to answer" {
+  networks = each("", ",", " ")
+  scenarios.run(main, autostart: false, files: record_files(stock_csv()), () => {
+    result = run_command("--listen 127.0.0.1:8090 --records records --scanners '{networks}'")
+    expect result.exit_code == 2 and result.stderr.contains("--scanners")
+  })
+}
+
 test "the server doesn't start without its records" {
   scenarios.run(main, autostart: false, () => {
     result = run_command("--listen 127.0.0.1:8090 --records nowhere")
