@@ -107,6 +107,8 @@ fn is_scanner(sender: net.Peer, scanners: [addr.Net]) -> Bool {
 
 // Answers scans in the order that they arrive, until it's canceled or the socket fails.
 fn serve(socket: net.Socket, scanners: [addr.Net], edit folder: RecordFolder) {
+  proved require not scanners.is_empty()
+
   // A reply only goes to a scanner, and to the one that sent the latest datagram.
   claim before Udp.reply(_, to, _) {
     is_scanner(to, scanners) and last Udp.receive returned :ok(_, sender) and to == sender
