@@ -149,6 +149,10 @@ fn main() -> u8 {
     return io.report(2, "--scanners: {e.entry} isn't a network, such as 10.20.0.0/24")
   }
 
+  if scanners.is_empty() {
+    return io.report(2, "--scanners needs a network, such as 10.20.0.0/24")
+  }
+
   var folder = RecordFolder.new(options.records.path())
   folder.refresh()
   if folder.records() is none { return 2 }
