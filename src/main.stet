@@ -126,6 +126,9 @@ fn serve(socket: net.Socket, scanners: [addr.Net], edit folder: RecordFolder) {
     after Udp.receive(_, _, _) returned _ { answer returned _ }
   }
 
+  // No datagram stops the server, and nor does a scanner that has gone away.
+  claim last Udp.receive returned :closed | :canceled | :malformed
+
   loop {
     var datagram = List<u8>()
     match Udp.receive(socket, edit datagram, protocol.max_request_size) {

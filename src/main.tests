@@ -120,6 +120,7 @@ test "a pack expires at midnight while the server runs" {
     expect send("SCAN 1 1001 {case_barcode("summer")}") == "SHIP 1\n"
     move_clock(2m)
     expect send("SCAN 2 1001 {case_barcode("summer")}").starts_with("OPEN 2 1 1\nexpired ")
+    expect send("SCAN 3 1001 01{pack_gtin}1727063010B1\u{1d}21p5") == "HOLD 3 expired\n"
   })
 }
 

@@ -65,6 +65,9 @@ pub fn reply(tag: Tag, verdict: Verdict) -> Text {
   claim if verdict is :ship { result == "SHIP {tag}\n" }
   claim if verdict is :hold(_) { result.starts_with("HOLD {tag} ") }
 
+  // A short-dated carton can go back on the shelf, so a worse fault must be called what it is.
+  claim if verdict is :hold(:unfit(fault)) { result == "HOLD {tag} {spelling(fault)}\n" }
+
   // The total is of all the packs to remove, and not just those that are listed.
   claim if verdict is :open(removals) { result.starts_with("OPEN {tag} {removals.size} ") }
 

@@ -122,6 +122,9 @@ fn read_whole(path: Path) -> (Version, List<u8>) fails io.Error {
 
 // Returns none if `path` no longer leads to the file that was opened.
 fn read_unless_replaced(path: Path) -> (Version, List<u8>)? fails io.Error {
+  // A version from after the read could be that of a later write, which would then go unnoticed.
+  claim before file_details.metadata_of(_) { io.File.read_all never called }
+
   file = io.open(path)
   file.fail_if_changed(() => {
     // This comes before the wait, so that any write after the read has a later time.
