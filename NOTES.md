@@ -1,11 +1,18 @@
 # Notes
 
 ## Open questions
-SPEC.md is a short brief. Each of these was decided on the side of not shipping.
+SPEC.md is a short brief. **As the first four stand, a recalled pack can ship,** so they need the owner's answer.
+
+- **May the exports end with a row that marks the end?** A recalls.csv whose writer died or ran out of disk is used as it is. Its later recalls are lost, and a batch cut from `AX117` to `AX1` matches nothing. Likewise, a last customer's `180` days can become `18`. An end row would rule that out, but the exporting systems would have to write it. Insisting on a final line break would only catch a cut inside a row, and would refuse some valid CSV.
+- **Should a file be refused when the system can't tell whether it's being written?** That's so if another user owns it, or it's on a network disk. It's used today, so an export that's written in place can be read half done. Refusing it would stop the server in those setups even if every file is renamed into place. An end row would settle this too.
+- **Should a recall whose batch isn't in stock be reported?** It's accepted silently, since most recalls are of batches that the warehouse doesn't have. So is a slip, such as `NULL` for the whole product, `"AX117,AX204"` in one cell, or a leading zero that a spreadsheet dropped. The server could log each one as it loads.
+- **Does the recall of a case's product follow its packs out of the case?** No. They're listed as `recalled` while they're recorded in it, but a scan of one only gives its own label's fault or `inside-case`, and once it's recorded as loose, it ships. To stop those too, recall the packs' own product. For the server to do that, the stock record would have to say which case each pack came in.
+
+Each of the rest was decided on the side of not shipping.
 
 - **Where do the records come from?** The wholesaler's own systems export them as CSV files, and the server only reads them. Nothing that arrives over UDP, where a sender can be forged, can change a record.
 - **May a pack ship by itself while the stock record has it sealed in a case?** No. Either the record is out of date or the serial number has been copied, so it's held until the record is corrected.
-- **When is a case held, and when is it opened?** It's held if its own label is recalled or too close to expiry, and opened if only something inside it is.
+- **When is a case held, and when is it opened?** It's held if its own label is recalled or too close to expiry, and opened if only something inside it is. So a case that's held as `short-dated` may have recalled packs in it, which the reply doesn't mention. It still ships to nobody.
 - **What if a case's contents aren't all on record?** It's held, since a missing pack could be a recalled one. So the stock record has to say how many items each case holds.
 - **Are there cartons with no serial number, or with only a shipping container code?** The brief names four fields, so every pack and case needs all four. A mixed case needs a product code of the wholesaler's own.
 
@@ -26,7 +33,6 @@ SPEC.md is a short brief. Each of these was decided on the side of not shipping.
 - A GTIN's leading zeros don't matter, and nor do a customer number's.
 - A recall matches a batch in either upper or lower case. A barcode has to match the stock record's exactly.
 - Every pack in an unfit inner case has to be removed, and is listed with the worst fault of its own and its cases': recalled, then expired, then short-dated.
-- A recall of a case's product covers packs only while they're recorded in such a case. To stop loose ones too, recall the packs' own product.
 - One bad row makes its whole file unusable. That includes a repeated customer or serial number, a case that isn't listed, and a case that's inside itself.
 - A recall that's made while another file loads counts for the scan that's waiting.
 - A file that's replaced in the 20 ms before it's read is opened again. After five such tries, the scan is held.
