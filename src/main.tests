@@ -217,6 +217,20 @@ test "a row that contradicts another stops every scan, and the log names it" {
   })
 }
 
+test "a list of recalls that's cut short doesn't clear a recalled pack" {
+  with_server(() => {
+    write_file("records/recalls.csv", each("product,batch\n", "product,batch\n{pack_gtin},BA"))
+    expect send("SCAN 1 1001 {case_barcode("mixed")}") == unavailable
+  })
+}
+
+test "a shelf life that's cut short doesn't clear a short-dated pack" {
+  with_server(() => {
+    write_file("records/customers.csv", "customer,min_shelf_life_days\n1002,18")
+    expect send("SCAN 1 1002 {case_barcode("summer")}") == unavailable
+  })
+}
+
 test "a file that changes while it's being read isn't used" {
   with_server(() => {
     write_file("records/recalls.csv", "product,batch\n")
