@@ -231,6 +231,47 @@ test "a shelf life that's cut short doesn't clear a short-dated pack" {
   })
 }
 
+// Adds a column of notes, one of which has a line that could be taken for the end of the file.
+fn as_spreadsheet(rows: Str) -> Text {
+  var text = "\u{feff}"
+  for number, row in rows.lines() {
+    text.add(if number == 1 { "{row},\"see\nEND OF FILE\n\"\r\n" } else { "{row},note\r\n" })
+  }
+
+  text + "END OF FILE,,\r\n\r\n"
+}
+
+test "wherever a file is cut short, a scan gets the whole file's answer, or is held" {
+  (name, rows) = each(
+    ("fields", "{fields_csv}\n"),
+    ("customers", "{customers_csv}"),
+    ("recalls", "{recalls_csv}"),
+    (
+      "stock",
+      stock_header
+        + case_row("mixed", 2)
+        + pack_row("p2", "mixed", expiry: "2027-04-30")
+        + pack_row("p4", "mixed", batch: "BAD"),
+    ),
+  )
+  whole = if each(false, true) { as_spreadsheet(rows) } else { "{rows}END OF FILE\n" }
+
+  // The answer depends on the last row of each file.
+  scan = "SCAN 1 1002 {case_barcode("mixed")}\u{1d}240{"X".repeat(30)}"
+  with_server(() => {
+    whole_answer = send(scan)
+    expect whole_answer.starts_with("OPEN 1 2 2\n")
+    for size in 0..whole.size {
+      write_file("records/{name}.csv", whole.bytes[..size])
+      reply = send(scan)
+      if reply != unavailable { expect reply == whole_answer }
+    }
+
+    write_file("records/{name}.csv", whole)
+    expect send(scan) == whole_answer
+  })
+}
+
 test "a file that changes while it's being read isn't used" {
   with_server(() => {
     write_file("records/recalls.csv", "product,batch\n")
