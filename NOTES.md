@@ -1,10 +1,8 @@
 # Notes
 
 ## Open questions
-SPEC.md is a short brief. **As the first four stand, a recalled pack can ship,** so they need the owner's answer.
+SPEC.md is a short brief. **As the first two stand, a recalled pack can ship,** so they need the owner's answer.
 
-- **May the exports end with a row that marks the end?** A recalls.csv whose writer died or ran out of disk is used as it is. Its later recalls are lost, and a batch cut from `AX117` to `AX1` matches nothing. Likewise, a last customer's `180` days can become `18`. An end row would rule that out, but the exporting systems would have to write it. Insisting on a final line break would only catch a cut inside a row, and would refuse some valid CSV.
-- **Should a file be refused when the system can't tell whether it's being written?** That's so if another user owns it, or it's on a network disk. It's used today, so an export that's written in place can be read half done. Refusing it would stop the server in those setups even if every file is renamed into place. An end row would settle this too.
 - **Should a recall whose batch isn't in stock be reported?** It's accepted silently, since most recalls are of batches that the warehouse doesn't have. So is a slip, such as `NULL` for the whole product, `"AX117,AX204"` in one cell, or a leading zero that a spreadsheet dropped. The server could log each one as it loads.
 - **Does the recall of a case's product follow its packs out of the case?** No. They're listed as `recalled` while they're recorded in it, but a scan of one only gives its own label's fault or `inside-case`, and once it's recorded as loose, it ships. To stop those too, recall the packs' own product. For the server to do that, the stock record would have to say which case each pack came in.
 
@@ -24,6 +22,7 @@ Each of the rest was decided on the side of not shipping.
 5. A carton with nothing wrong with it ships.
 6. A recall counts from the next scan, and nothing ships while the records can't be read.
 7. The answer about one carton can't be taken for the answer about another.
+8. Wherever a file is cut short, a scan gets the answer that the whole file would give, or is held.
 
 ## Other rules
 - A pack is good through its expiry date, and exactly the customer's minimum shelf life is enough.
@@ -34,6 +33,8 @@ Each of the rest was decided on the side of not shipping.
 - A recall matches a batch in either upper or lower case. A barcode has to match the stock record's exactly.
 - Every pack in an unfit inner case has to be removed, and is listed with the worst fault of its own and its cases': recalled, then expired, then short-dated.
 - One bad row makes its whole file unusable. That includes a repeated customer or serial number, a case that isn't listed, and a case that's inside itself.
+- An end row's cells may be quoted, and a line inside a quoted cell is never an end row.
+- A line of only commas or spaces isn't blank, so it can't follow the end row.
 - A recall that's made while another file loads counts for the scan that's waiting.
 - A file that's replaced in the 20 ms before it's read is opened again. After five such tries, the scan is held.
 - A scan changes nothing, so a carton can be cleared again until it's taken out of the stock record.

@@ -7,3 +7,4 @@ identifier,meaning,min_length,max_length,description
 21,serial,1,20,serial number
 30,other,1,8,count of items
 240,other,1,30,additional product identification
+END OF FILE

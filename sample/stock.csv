@@ -7,3 +7,4 @@ product,serial,batch,expiry,holds,case_product,case_serial
 16118000000010,C201,MIX9,2039-06-30,2,26118000000017,C200
 06118000000013,P4,AX117,2039-06-30,0,16118000000010,C201
 06118000000013,P5,AX204,2039-08-31,0,16118000000010,C201
+END OF FILE

@@ -31,17 +31,29 @@ fn stock_csv() -> Text {
 
 const usual_options: List<Str> = ["--listen", "127.0.0.1:8090", "--records", "records"]
 
-fn record_files(stock: Str) -> List<(Str, [u8])> {
-  [
-    ("records/fields.csv", fields_csv),
-    ("records/customers.csv", customers_csv),
-    ("records/recalls.csv", recalls_csv),
-    ("records/stock.csv", stock),
-  ]
-}
+const end_line = "END OF FILE\n"
+
+fn with_end_row(rows: Str) -> Text { "{rows.trim_end()}\n{end_line}" }
+
+const fields_file = with_end_row(fields_csv)
+const customers_file = with_end_row(customers_csv)
+const recalls_file = with_end_row(recalls_csv)
+const stock_file = with_end_row(stock_csv())
+
+const record_files: List<(Str, [u8])> = [
+  ("records/fields.csv", fields_file),
+  ("records/customers.csv", customers_file),
+  ("records/recalls.csv", recalls_file),
+  ("records/stock.csv", stock_file),
+]
+
+// Writes a whole file: `rows`, and then the end row.
+fn write_rows(path: Str, rows: Str) { write_file(path, with_end_row(rows)) }
+
+fn with_row_added(file: Str, row: Str) -> Text { file.replace(end_line, "{row}\n{end_line}") }
 
 fn with_server(options: [Str] = [], scenario: fn()) {
-  scenarios.run(main, settings: usual_options + options, files: record_files(stock_csv()), () => {
+  scenarios.run(main, settings: usual_options + options, files: record_files, () => {
     udp_connect_to("scanner", 8090)
     scenario()
   })
@@ -82,7 +94,7 @@ test "a customer may ask for any shelf life, and gets a case that has exactly th
     (Int.max_value(), "HOLD 1 short-dated\n"),
   )
   with_server(() => {
-    write_file("records/customers.csv", "{customers_csv}7,{days}\n")
+    write_rows("records/customers.csv", "{customers_csv}7,{days}\n")
     expect send("SCAN 1 7 {case_barcode("sound")}") == reply
   })
 }
@@ -144,20 +156,20 @@ const unavailable = "HOLD 1 records-unavailable\n"
 test "a recall counts from the next scan, and so does lifting it" {
   with_server(() => {
     expect scan_sound_case() == "SHIP 1\n"
-    write_file("records/recalls.csv", "product,batch\n{pack_gtin},B1\n")
+    write_rows("records/recalls.csv", "product,batch\n{pack_gtin},B1\n")
     expect scan_sound_case().starts_with("OPEN 1 1 1\nrecalled ")
 
     // This version is the same size as the last.
-    write_file("records/recalls.csv", "product,batch\n{pack_gtin},B2\n")
+    write_rows("records/recalls.csv", "product,batch\n{pack_gtin},B2\n")
     expect scan_sound_case() == "SHIP 1\n"
   })
 }
 
 test "a change to a customer's shelf life, or to the field table, counts from the next scan" {
   with_server(() => {
-    write_file("records/customers.csv", customers_csv.replace("1001,0", "1001,2000"))
+    write_rows("records/customers.csv", customers_csv.replace("1001,0", "1001,2000"))
     expect scan_sound_case() == "HOLD 1 short-dated\n"
-    write_file("records/fields.csv", fields_csv.replace("21,serial", "22,serial"))
+    write_rows("records/fields.csv", fields_csv.replace("21,serial", "22,serial"))
     expect scan_sound_case() == "HOLD 1 unreadable unknown-field\n"
   })
 }
@@ -169,7 +181,7 @@ test "an opened case ships once the record shows that its bad pack is out" {
     corrected = stock_csv()
       .replace(pack_row("p4", inside: "inner", batch: "BAD"), pack_row("p4", batch: "BAD"))
       .replace(case_row("inner", 2, inside: "mixed"), case_row("inner", 1, inside: "mixed"))
-    write_file("records/stock.csv", corrected)
+    write_rows("records/stock.csv", corrected)
     expect send(scan) == "SHIP 1\n"
   })
 }
@@ -184,7 +196,7 @@ test "nothing ships while a file is missing or damaged, and the log says so once
       "missing" => remove_file(path)
       "empty" => write_file(path, "")
       "not UTF-8" => write_file(path, concat([good, [0xff]]))
-      else => write_file(path, "{good}\n?\n")
+      else => write_file(path, with_row_added(good, "?"))
     }
 
     for _ in 0..3 { expect scan_sound_case() == unavailable }
@@ -211,7 +223,7 @@ test "a row that contradicts another stops every scan, and the log names it" {
     path = "records/{name}.csv"
     good = read_file(path) else panic("the server started with it")
     since = checkpoint()
-    write_file(path, "{good}\n{row}")
+    write_file(path, with_row_added(good, row))
     expect scan_sound_case() == unavailable
     expect since.log_lines().any(line => line.contains(problem))
   })
@@ -243,7 +255,7 @@ fn as_spreadsheet(rows: Str) -> Text {
 
 test "wherever a file is cut short, a scan gets the whole file's answer, or is held" {
   (name, rows) = each(
-    ("fields", "{fields_csv}\n"),
+    ("fields", "{fields_csv}"),
     ("customers", "{customers_csv}"),
     ("recalls", "{recalls_csv}"),
     (
@@ -251,10 +263,11 @@ test "wherever a file is cut short, a scan gets the whole file's answer, or is h
       stock_header
         + case_row("mixed", 2)
         + pack_row("p2", "mixed", expiry: "2027-04-30")
-        + pack_row("p4", "mixed", batch: "BAD"),
+        + case_row("inner", 1, "mixed")
+        + pack_row("p4", "inner", batch: "BAD"),
     ),
   )
-  whole = if each(false, true) { as_spreadsheet(rows) } else { "{rows}END OF FILE\n" }
+  whole = if each(false, true) { as_spreadsheet(rows) } else { with_end_row(rows) }
 
   // The answer depends on the last row of each file.
   scan = "SCAN 1 1002 {case_barcode("mixed")}\u{1d}240{"X".repeat(30)}"
@@ -274,10 +287,10 @@ test "wherever a file is cut short, a scan gets the whole file's answer, or is h
 
 test "a file that changes while it's being read isn't used" {
   with_server(() => {
-    write_file("records/recalls.csv", "product,batch\n")
+    write_rows("records/recalls.csv", "product,batch\n")
     (reply, _) = tasks.all(scan_sound_case, () => {
       _ = tasks.sleep(10ms)
-      write_file("records/recalls.csv", "product,batch\n{pack_gtin},B1\n")
+      write_rows("records/recalls.csv", "product,batch\n{pack_gtin},B1\n")
     })
 
     expect reply == unavailable
@@ -291,7 +304,7 @@ test "a recall that's made while another file loads counts for the scan that's w
     write_file(path, read_file(path) else panic("the server started with it"))
     (reply, _) = tasks.all(scan_sound_case, () => {
       _ = tasks.sleep(10ms)
-      write_file("records/recalls.csv", "product,batch\n{pack_gtin},B1\n")
+      write_rows("records/recalls.csv", "product,batch\n{pack_gtin},B1\n")
     })
 
     expect reply.starts_with("OPEN 1 1 1\nrecalled ")
@@ -300,7 +313,7 @@ test "a recall that's made while another file loads counts for the scan that's w
 
 test "whatever the disk or the network does, a newly recalled pack doesn't ship" {
   with_server(() => {
-    write_file("records/recalls.csv", "product,batch\n{pack_gtin},B1\n")
+    write_rows("records/recalls.csv", "product,batch\n{pack_gtin},B1\n")
     replies = simulate(() => [scan_sound_case(), scan_sound_case()])
     expect not replies.any(reply => reply.contains("SHIP"))
   })
@@ -351,7 +364,7 @@ fn expect_by_default(address: Str, reply: Str) {
   scenarios.run(
     () => with Udp = Disguise { seeming } { main() },
     settings: usual_options,
-    files: record_files(stock_csv()),
+    files: record_files,
     () => {
       udp_connect_to("scanner", 8090)
       expect scan_sound_case() == reply
@@ -413,7 +426,7 @@ test "the server doesn't start with a mistyped network" {
 
 test "the server doesn't start with no network to answer" {
   networks = each("", ",", " ")
-  scenarios.run(main, autostart: false, files: record_files(stock_csv()), () => {
+  scenarios.run(main, autostart: false, files: record_files, () => {
     result = run_command("--listen 127.0.0.1:8090 --records records --scanners '{networks}'")
     expect result.exit_code == 2 and result.stderr.contains("--scanners")
   })

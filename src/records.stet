@@ -1,5 +1,7 @@
 // The four files that scans are judged by.
+import csv
 import ./customers { Customers }
+import ./end_row
 import ./fields { FieldTable }
 import ./recalls { Recalls }
 import ./stock { Stock }
@@ -42,10 +44,13 @@ pub fn RecordFolder.refresh(edit self) {
   claim before WatchedFile.refresh(_, _) { WatchedFile<Recalls>.refresh never called }
   claim WatchedFile<Recalls>.refresh called
 
-  @stock.refresh(Stock.parse)
-  @fields.refresh(FieldTable.parse)
-  @customers.refresh(Customers.parse)
-  @recalls.refresh(Recalls.parse)
+  // Records are only taken from a file that has its end row, and from all that's above that.
+  claim before csv.decode(rows, _, _) { last end_row.text_above returned above and rows == above }
+
+  @stock.refresh(text => Stock.parse(end_row.text_above(text)))
+  @fields.refresh(text => FieldTable.parse(end_row.text_above(text)))
+  @customers.refresh(text => Customers.parse(end_row.text_above(text)))
+  @recalls.refresh(text => Recalls.parse(end_row.text_above(text)))
 }
 
 // Returns none if any file couldn't be used at the last refresh. The log says why.

@@ -101,7 +101,7 @@ spec fn is_own_name(name: Path, file: io.File) -> Bool {
   }
 }
 
-// Fails if the file is being written, since the first half of a list of recalls is a valid list.
+// Fails if the file is being written, since one that's half overwritten can still have its end row.
 fn read_whole(path: Path) -> (Version, List<u8>) fails io.Error {
   // The system is asked about the very file that's read, and not a link to it or its replacement.
   claim before io.File.read_all(reading, _) {

@@ -13,11 +13,13 @@ from concurrent.futures import ThreadPoolExecutor
 ADDRESS = ("127.0.0.1", int(os.environ["PORT"]))
 PACK, CASE = "06118000000013", "16118000000010"
 CASES, PACKS_PER_CASE, DEPTH = 10_000, 100, 100_000
+END_ROW = "END OF FILE\n"
 
 
 def replace_file(name, lines, modified=None):
     with open("draft", "w") as draft:
         draft.writelines(line + "\n" for line in lines)
+        draft.write(END_ROW)
     if modified:
         os.utime("draft", (modified, modified))
     os.replace("draft", name)
@@ -114,11 +116,13 @@ def check_recalls_of_one_size_and_time():
 
 
 def check_half_written_recalls():
+    # What's written so far is a good file, so only its open writer can give it away.
     with open("recalls.csv", "w") as recalls:
-        recalls.write("product,batch\n")
+        recalls.write("product,batch\n" + END_ROW)
         recalls.flush()
         expect(scan("sound"), ["HOLD 1 records-unavailable"])
-        recalls.write(f"{PACK},GOOD\n")
+        recalls.seek(0)
+        recalls.write(f"product,batch\n{PACK},GOOD\n{END_ROW}")
     expect(scan("sound")[0], "OPEN 1 1 1")
 
 
