@@ -446,3 +446,93 @@ test "SIGTERM stops the server at once" {
     expect since.exit_codes() == [0] and checkpoint().at - since.at < 1000
   })
 }
+
+// ## On a copy of sample/
+
+const sample_fields: [u8] = embed "../sample/fields.csv"
+const sample_customers: [u8] = embed "../sample/customers.csv"
+const sample_recalls: [u8] = embed "../sample/recalls.csv"
+const sample_stock: [u8] = embed "../sample/stock.csv"
+
+const sample_files: List<(Str, [u8])> = [
+  ("records/fields.csv", sample_fields),
+  ("records/customers.csv", sample_customers),
+  ("records/recalls.csv", sample_recalls),
+  ("records/stock.csv", sample_stock),
+]
+
+fn with_sample(scenario: fn()) {
+  scenarios.run(main, settings: usual_options, files: sample_files, () => {
+    udp_connect_to("scanner", 8090)
+    scenario()
+  })
+}
+
+fn scan_c200() -> Text {
+  send("SCAN t 1002 01261180000000171739063010MIX9\u{1d}21C200")
+}
+
+const c200_opens = "OPEN t 1 1\nrecalled 06118000000013 P5 AX204 2039-08-31 16118000000010 C201\n"
+
+fn expect_unusable(path: Str, file: Str, problem: Str) {
+  since = checkpoint()
+  write_file(path, file)
+  expect scan_c200() == "HOLD t records-unavailable\n"
+  expect since.log_lines().any(line => line.contains("can't use {path}") and line.contains(problem))
+}
+
+test "the sample works, and so does a spreadsheet's end row" {
+  with_sample(() => {
+    expect scan_c200() == c200_opens
+    good = read_file("records/recalls.csv") else panic("the server started with it")
+    for ending in ["END OF FILE,,", "END OF FILE,,\r\n\r\n"] {
+      write_file("records/recalls.csv", good.replace(end_line, ending))
+      expect scan_c200() == c200_opens
+    }
+  })
+}
+
+test "no beginning of a list of recalls is used" {
+  whole = "product,batch\n6118000000013,AX204\nEND OF FILE"
+  with_sample(() => {
+    for size in 0..whole.size {
+      write_file("records/recalls.csv", whole[..size])
+      expect scan_c200() == "HOLD t records-unavailable\n"
+    }
+
+    write_file("records/recalls.csv", whole)
+    expect scan_c200() == c200_opens
+  })
+}
+
+test "a list may have no recalls, and one that's added below its end row isn't lost" {
+  (path, row) = ("records/recalls.csv", "6118000000013,AX204\n")
+  with_sample(() => {
+    write_file(path, "product,batch\n{end_line}")
+    expect scan_c200() == "SHIP t\n"
+    expect_unusable(path, "product,batch\n{end_line}{row}", "a row after END OF FILE")
+    write_file(path, "product,batch\n{row}{end_line}")
+    expect scan_c200() == c200_opens
+  })
+}
+
+test "a file with no end row, or a row after it, holds every scan and stops a server starting" {
+  with_sample(() => {
+    for name in ["customers", "stock", "fields", "recalls"] {
+      path = "records/{name}.csv"
+      good = read_file(path) else panic("the server started with it")
+      faults: List<(Text, Text)> = [
+        (good.trim_suffix(end_line), "no END OF FILE row"),
+        (good + end_line, "a row after END OF FILE"),
+      ]
+      for (file, problem) in faults {
+        expect_unusable(path, file, problem)
+        second = run_command("--listen 127.0.0.1:8091 --records records")
+        expect second.exit_code == 2 and second.stderr.contains(path)
+      }
+
+      write_file(path, good)
+      expect scan_c200() == c200_opens
+    }
+  })
+}
