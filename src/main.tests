@@ -536,3 +536,35 @@ test "a file with no end row, or a row after it, holds every scan and stops a se
     }
   })
 }
+
+test "a recall whose batch is a list, a pattern or NULL holds every scan, and the log says why" {
+  advice = "one batch to a row, or none for the whole product, on line 2"
+  with_sample(() => {
+    for batch in [`"AX117,AX204"`, "AX117;AX204", "AX*", "*", "NULL", "null"] {
+      write_rows("records/recalls.csv", "product,batch\n6118000000013,NULL1")
+      expect scan_c200() == "SHIP t\n"
+
+      file = with_end_row("product,batch\n6118000000013,{batch}")
+      expect_unusable("records/recalls.csv", file, advice)
+    }
+  })
+}
+
+fn add_loose_pack(serial: Str, batch: Str) {
+  stock = read_file("records/stock.csv") else panic("the server started with it")
+  write_file("records/stock.csv", with_row_added(stock, pack_row(serial, "", batch, "2039-06-30")))
+}
+
+fn scan_pack(serial: Str, batch: Str) -> Text {
+  send("SCAN t 1001 01{pack_gtin}1739063010{batch}\u{1d}21{serial}")
+}
+
+test "a batch that a recall can't name may be in stock, and is stopped with its whole product" {
+  with_sample(() => {
+    add_loose_pack("P7", "A;1")
+    write_rows("records/recalls.csv", "product,batch")
+    expect scan_pack("P7", "A;1") == "SHIP t\n"
+    write_rows("records/recalls.csv", "product,batch\n{pack_gtin},")
+    expect scan_pack("P7", "A;1") == "HOLD t recalled\n"
+  })
+}
