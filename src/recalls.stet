@@ -14,6 +14,11 @@ spec fn Recall.names(self, label: Label) -> Bool {
     and if @batch is some(batch) { batch.upper_ascii() == label.batch.upper_ascii() }
 }
 
+// A list of batches, a pattern or a database's NULL would recall nothing that was meant.
+spec fn is_one_batch(batch: Str) -> Bool {
+  batch.upper_ascii() != "NULL" and every byte in batch.bytes { byte is not ',' | ';' | '*' }
+}
+
 pub fn Recalls.of(list: [Recall]) -> Recalls {
   // Every recall in the list counts, and nothing else does.
   claim every label: Label {
@@ -41,6 +46,13 @@ pub fn Recalls.parse(text: Str) -> Recalls {
   claim if csv.decode<Recall>(text, ',') returns rows {
     succeeds and every label: Label {
       result.covers(label) == rows.any(recall => recall.names(label))
+    }
+  }
+
+  // A list is only accepted if each row names one batch, or none.
+  claim if succeeds {
+    every row in csv.decode<Recall>(text, ',') {
+      if row.batch is some(batch) { is_one_batch(batch) }
     }
   }
 

@@ -29,3 +29,27 @@ test "a recall that would silently match nothing is refused" {
 test "a file that's empty or lacks its header doesn't mean that nothing is recalled" {
   expect Recalls.parse(each("", "\n", "product,lot\n", "{pack_gtin},B1\n")) fails _
 }
+
+test "a batch is refused for a comma, a semicolon or an asterisk, and for no other character" {
+  for byte in u8('!')..='~' {
+    char = Char(byte)
+    for batch in ["{char}", "{char}1", "A{char}1", "NULL{char}"] {
+      row = "{pack_gtin},\"{batch.replace(`"`, `""`)}\""
+      if byte is ',' | ';' | '*' {
+        expect is_recalled(row, pack_id("1"), batch) fails csv.RecordError { line: 2, .. }
+      } else {
+        expect is_recalled(row, pack_id("1"), batch)
+      }
+    }
+  }
+}
+
+test "a list of batches gets the same advice if it has spaces or is long, and so does Null" {
+  batch = each(`"B1, B2"`, "B1; B2", "AX117;AX204;AX205;AX206", "Null", "nULL")
+  _ = Recalls.parse("product,batch\n{pack_gtin},B1\n{pack_gtin},{batch}") catch e {
+    expect "{e}".ends_with("one batch to a row, or none for the whole product, on line 3")
+    return
+  }
+
+  panic("it was accepted")
+}
