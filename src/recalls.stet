@@ -2,8 +2,17 @@
 import csv
 import ./label { Code, Label, Product }
 
+// The test for a slip comes first, so that a list that's too long for a Code still gets the advice.
+pub type RecalledBatch = Text
+  where not looks_like_a_slip(it), "give one batch to a row, or none for the whole product",
+    Code.of(it) is not none, "must be 1 to 20 ASCII characters, with no spaces"
+
+fn looks_like_a_slip(batch: Str) -> Bool {
+  batch.has(',') or batch.has(';') or batch.has('*') or batch.equals_no_case_ascii("NULL")
+}
+
 // A recall with no batch is of every batch.
-pub data Recall is csv.Csv { product: Product, batch: Code? }
+pub data Recall is csv.Csv { product: Product, batch: RecalledBatch? }
 
 // Batches are kept in upper case, since a recall is typed in from a notice and mustn't miss because
 // of how it was typed.
