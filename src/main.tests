@@ -568,3 +568,23 @@ test "a batch that a recall can't name may be in stock, and is stopped with its 
     expect scan_pack("P7", "A;1") == "HOLD t recalled\n"
   })
 }
+
+test "leading zeros don't matter to a recall, but do to a barcode" {
+  (held, ships) = ("HOLD t recalled\n", "SHIP t\n")
+  with_sample(() => {
+    add_loose_pack("P6", "0042")
+    for (batch, reply) in [("42", held), ("00042", held), ("420", ships), ("0", ships)] {
+      write_rows("records/recalls.csv", "product,batch\n{pack_gtin},{batch}")
+      expect scan_pack("P6", "0042") == reply
+      expect scan_pack("P6", "42") == "HOLD t wrong-batch\n"
+    }
+  })
+}
+
+test "a pack to remove is shown with the stock record's batch" {
+  with_sample(() => {
+    stock = read_file("records/stock.csv") else panic("the server started with it")
+    write_file("records/stock.csv", stock.replace("AX204", "00ax204"))
+    expect scan_c200() == c200_opens.replace("AX204", "00ax204")
+  })
+}
