@@ -1,6 +1,6 @@
 // The products and batches that have been recalled.
 import csv
-import ./label { Code, Label, Product }
+import ./label { Code, Label, Product, max_code_size }
 
 // The test for a slip comes first, so that a list that's too long for a Code still gets the advice.
 pub type RecalledBatch = Text
@@ -18,9 +18,17 @@ pub data Recall is csv.Csv { product: Product, batch: RecalledBatch? }
 // of how it was typed.
 pub type Recalls { products: Set<Product> = Set(), batches: Set<(Product, Text)> = Set() }
 
+// Counts from the right, as if the batch were in upper case and padded with zeros.
+spec fn padded_byte(batch: [u8], place: Int) -> u8 {
+  if 0 <= place < batch.size { batch[batch.size - 1 - place].upper_ascii() } else { '0' }
+}
+
+spec fn is_same_batch(first: [u8], second: [u8]) -> Bool {
+  every place in 0..max_code_size { padded_byte(first, place) == padded_byte(second, place) }
+}
+
 spec fn Recall.names(self, label: Label) -> Bool {
-  @product == label.id.product
-    and if @batch is some(batch) { batch.upper_ascii() == label.batch.upper_ascii() }
+  @product == label.id.product and if @batch is some(batch) { is_same_batch(batch, label.batch) }
 }
 
 // A list of batches, a pattern or a database's NULL would recall nothing that was meant.
@@ -32,6 +40,17 @@ pub fn Recalls.of(list: [Recall]) -> Recalls {
   // Every recall in the list counts, and nothing else does.
   claim every label: Label {
     result.covers(label) == list.any(recall => recall.names(label))
+  }
+
+  // Whatever else it stops, a recall stops the batch that it spells, in either case.
+  claim every label: Label {
+    every recall in list {
+      if recall.product == label.id.product
+          and recall.batch is some(batch)
+          and batch.upper_ascii() == label.batch.upper_ascii() {
+        result.covers(label)
+      }
+    }
   }
 
   var recalls = Recalls {}

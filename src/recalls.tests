@@ -53,3 +53,18 @@ test "a list of batches gets the same advice if it has spaces or is long, and so
 
   panic("it was accepted")
 }
+
+test "batches of digits match when they're the same number" {
+  batches: List<Code> = ["0", "00", "1", "01", "10", "010", "100", "101", "11", "0".repeat(20)]
+  for recalled in batches {
+    for stocked in batches {
+      expect is_recalled("{pack_gtin},{recalled}", pack_id("1"), stocked)
+        == (recalled.to_int() == stocked.to_int())
+    }
+  }
+}
+
+test "zeros before a letter don't matter either, and zeros alone aren't the whole product" {
+  expect is_recalled("{pack_gtin},{each("a1", "00A1")}", pack_id("1"), each("A1", "0a1"))
+  expect not is_recalled("{pack_gtin},{each("A01", "0", "000")}", pack_id("1"), "A1")
+}
