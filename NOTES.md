@@ -1,9 +1,8 @@
 # Notes
 
 ## Open questions
-SPEC.md is a short brief. **As the first two stand, a recalled pack can ship,** so they need the owner's answer.
+SPEC.md is a short brief. **As the first stands, a recalled pack can ship,** so it needs the owner's answer.
 
-- **Should a recall whose batch isn't in stock be reported?** It's accepted silently, since most recalls are of batches that the warehouse doesn't have. So is a slip, such as `NULL` for the whole product, `"AX117,AX204"` in one cell, or a leading zero that a spreadsheet dropped. The server could log each one as it loads.
 - **Does the recall of a case's product follow its packs out of the case?** No. They're listed as `recalled` while they're recorded in it, but a scan of one only gives its own label's fault or `inside-case`, and once it's recorded as loose, it ships. To stop those too, recall the packs' own product. For the server to do that, the stock record would have to say which case each pack came in.
 
 Each of the rest was decided on the side of not shipping.
@@ -23,6 +22,7 @@ Each of the rest was decided on the side of not shipping.
 6. A recall counts from the next scan, and nothing ships while the records can't be read.
 7. The answer about one carton can't be taken for the answer about another.
 8. Wherever a file is cut short, a scan gets the answer that the whole file would give, or is held.
+9. Every recall in a list that's accepted counts. It stops the batch that it spells, whatever else it matches.
 
 ## Other rules
 - A pack is good through its expiry date, and exactly the customer's minimum shelf life is enough.
@@ -30,7 +30,7 @@ Each of the rest was decided on the side of not shipping.
 - In a barcode's expiry date, day 00 is the month's last, and the year is from 49 before this one to 50 after.
 - A barcode may repeat a field only with the same value.
 - A GTIN's leading zeros don't matter, and nor do a customer number's.
-- A recall matches a batch in either upper or lower case. A barcode has to match the stock record's exactly.
+- A recall's batch can't be `NULL` in mixed case either, such as `Null`.
 - Every pack in an unfit inner case has to be removed, and is listed with the worst fault of its own and its cases': recalled, then expired, then short-dated.
 - One bad row makes its whole file unusable. That includes a repeated customer or serial number, a case that isn't listed, and a case that's inside itself.
 - An end row's cells may be quoted, and a line inside a quoted cell is never an end row.

@@ -14,9 +14,22 @@ fn looks_like_a_slip(batch: Str) -> Bool {
 // A recall with no batch is of every batch.
 pub data Recall is csv.Csv { product: Product, batch: RecalledBatch? }
 
-// Batches are kept in upper case, since a recall is typed in from a notice and mustn't miss because
-// of how it was typed.
 pub type Recalls { products: Set<Product> = Set(), batches: Set<(Product, Text)> = Set() }
+
+// A recall is typed in from a notice, and may pass through a spreadsheet. It mustn't miss because
+// of its case, or because its leading zeros were dropped.
+fn batch_key(batch: Str) -> Text {
+  claim is_key_of(result, batch)
+
+  batch.trim_start_chars("0").upper_ascii()
+}
+
+spec fn is_key_of(key: [u8], batch: [u8]) -> Bool {
+  key.size <= batch.size
+    and key.first() != '0'
+    and (every at in 0..key.size { key[at] == padded_byte(batch, key.size - 1 - at) })
+    and every place in key.size..max_code_size { padded_byte(batch, place) == '0' }
+}
 
 // Counts from the right, as if the batch were in upper case and padded with zeros.
 spec fn padded_byte(batch: [u8], place: Int) -> u8 {
@@ -59,8 +72,18 @@ pub fn Recalls.of(list: [Recall]) -> Recalls {
       recalls.covers(label) == list[..at].any(done => done.names(label))
     }
 
+    prove every label: Label {
+      if recall.batch is some(batch) {
+        (batch_key(batch) == batch_key(label.batch)) == is_same_batch(batch, label.batch)
+      }
+    } by {
+      if recall.batch is some(batch) {
+        one_key_for_each_batch(batch, label.batch, batch_key(batch), batch_key(label.batch))
+      }
+    }
+
     match recall.batch {
-      some(batch) => recalls.batches.add((recall.product, batch.upper_ascii()))
+      some(batch) => recalls.batches.add((recall.product, batch_key(batch)))
       none => recalls.products.add(recall.product)
     }
   }
@@ -88,5 +111,16 @@ pub fn Recalls.parse(text: Str) -> Recalls {
 }
 
 pub fn Recalls.covers(self, label: Label) -> Bool {
-  @products.has(label.id.product) or @batches.has((label.id.product, label.batch.upper_ascii()))
+  @products.has(label.id.product) or @batches.has((label.id.product, batch_key(label.batch)))
+}
+
+// ## Lemmas
+
+proof fn one_key_for_each_batch(first: [u8], second: [u8], first_key: [u8], second_key: [u8]) {
+  require first.size <= max_code_size, second.size <= max_code_size
+  require is_key_of(first_key, first), is_key_of(second_key, second)
+  claim (first_key == second_key) == is_same_batch(first, second)
+
+  if first_key.size > 0 { prove padded_byte(first, first_key.size - 1) != '0' }
+  if second_key.size > 0 { prove padded_byte(second, second_key.size - 1) != '0' }
 }
