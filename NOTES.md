@@ -1,9 +1,9 @@
 # Notes
 
 ## Open questions
-SPEC.md is a short brief. **As the first stands, a recalled pack can ship,** so it needs the owner's answer.
+SPEC.md is a short brief.
 
-- **Does the recall of a case's product follow its packs out of the case?** No. They're listed as `recalled` while they're recorded in it, but a scan of one only gives its own label's fault or `inside-case`, and once it's recorded as loose, it ships. To stop those too, recall the packs' own product. For the server to do that, the stock record would have to say which case each pack came in.
+- **Should a record be refused if its first cell begins with `END OF FILE`?** It's an ordinary row today, which can only happen if that column is free text, such as a note. A cut just after those words leaves a good file, so rule 8 can't hold there. Nor can it for a file with a row after its end row, which is refused whole but good if it's cut before that row. Refusing such a record would bring it to light before a cut does. Until then, keep free text out of the first column.
 
 Each of the rest was decided on the side of not shipping.
 
