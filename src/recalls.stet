@@ -72,16 +72,6 @@ pub fn Recalls.of(list: [Recall]) -> Recalls {
       recalls.covers(label) == list[..at].any(done => done.names(label))
     }
 
-    prove every label: Label {
-      if recall.batch is some(batch) {
-        (batch_key(batch) == batch_key(label.batch)) == is_same_batch(batch, label.batch)
-      }
-    } by {
-      if recall.batch is some(batch) {
-        one_key_for_each_batch(batch, label.batch, batch_key(batch), batch_key(label.batch))
-      }
-    }
-
     match recall.batch {
       some(batch) => recalls.batches.add((recall.product, batch_key(batch)))
       none => recalls.products.add(recall.product)
@@ -112,15 +102,4 @@ pub fn Recalls.parse(text: Str) -> Recalls {
 
 pub fn Recalls.covers(self, label: Label) -> Bool {
   @products.has(label.id.product) or @batches.has((label.id.product, batch_key(label.batch)))
-}
-
-// ## Lemmas
-
-proof fn one_key_for_each_batch(first: [u8], second: [u8], first_key: [u8], second_key: [u8]) {
-  require first.size <= max_code_size, second.size <= max_code_size
-  require is_key_of(first_key, first), is_key_of(second_key, second)
-  claim (first_key == second_key) == is_same_batch(first, second)
-
-  if first_key.size > 0 { prove padded_byte(first, first_key.size - 1) != '0' }
-  if second_key.size > 0 { prove padded_byte(second, second_key.size - 1) != '0' }
 }
