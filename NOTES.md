@@ -1,15 +1,11 @@
 # Notes
 
 ## Open questions
-SPEC.md is a short brief.
-
-- **Should a record be refused if its first cell begins with `END OF FILE`?** It's an ordinary row today, which can only happen if that column is free text, such as a note. A cut just after those words leaves a good file, so rule 8 can't hold there. Nor can it for a file with a row after its end row, which is refused whole but good if it's cut before that row. Refusing such a record would bring it to light before a cut does. Until then, keep free text out of the first column.
-
-Each of the rest was decided on the side of not shipping.
+SPEC.md is a short brief. Each of these was decided on the side of not shipping.
 
 - **Where do the records come from?** The wholesaler's own systems export them as CSV files, and the server only reads them. Nothing that arrives over UDP, where a sender can be forged, can change a record.
 - **May a pack ship by itself while the stock record has it sealed in a case?** No. Either the record is out of date or the serial number has been copied, so it's held until the record is corrected.
-- **When is a case held, and when is it opened?** It's held if its own label is recalled or too close to expiry, and opened if only something inside it is. So a case that's held as `short-dated` may have recalled packs in it, which the reply doesn't mention. It still ships to nobody.
+- **When is a case held, and when is it opened?** It's held if its own label is recalled or too close to expiry, and opened if only something inside it is. So a case that's held as `short-dated` may have recalled packs in it, which the reply doesn't mention, even to LIST. It still ships to nobody.
 - **What if a case's contents aren't all on record?** It's held, since a missing pack could be a recalled one. So the stock record has to say how many items each case holds.
 - **Are there cartons with no serial number, or with only a shipping container code?** The brief names four fields, so every pack and case needs all four. A mixed case needs a product code of the wholesaler's own.
 
@@ -21,8 +17,11 @@ Each of the rest was decided on the side of not shipping.
 5. A carton with nothing wrong with it ships.
 6. A recall counts from the next scan, and nothing ships while the records can't be read.
 7. The answer about one carton can't be taken for the answer about another.
-8. Wherever a file is cut short, a scan gets the answer that the whole file would give, or is held.
+8. Wherever a file is cut short, a scan gets the answer that the whole file would give, or is held. The limit is a cut that leaves `END OF FILE` as the last line, since what's left is a good file. That takes a record that begins with those words, which is an ordinary row, or an end row with a row added below it.
 9. Every recall in a list that's accepted counts. It stops the batch that it spells, whatever else it matches.
+10. A packer who follows the pages from `start` to `end` takes out exactly the packs that a scan counts, each once and under its worst fault.
+11. Pages of two different lists never pass for one.
+12. LIST never clears a carton that SCAN wouldn't.
 
 ## Other rules
 - A pack is good through its expiry date, and exactly the customer's minimum shelf life is enough.
@@ -38,3 +37,8 @@ Each of the rest was decided on the side of not shipping.
 - A recall that's made while another file loads counts for the scan that's waiting.
 - A file that's replaced in the 20 ms before it's read is opened again. After five such tries, the scan is held.
 - A scan changes nothing, so a carton can be cleared again until it's taken out of the stock record.
+- OPEN lists recalled packs first, then expired, then short-dated.
+- A place is good for as long as every step of its list is the same, whoever sends it and for whichever customer.
+- A place can't have a control character, just as a tag can't.
+- A place whose step number has been changed is meaningless, so a slip can't skip a page.
+- A case with an unfit label is still opened if some of its packs have a worse fault than the rest.
