@@ -1,6 +1,10 @@
 // What the tests of several modules share.
 import time
+import ./fitness { Criteria }
 import ./label { Code, Id, Product }
+import ./recalls { Recalls }
+import ./stock { Stock }
+import ./verdict { Verdict, judge }
 
 pub const fields_csv = """
   identifier,meaning,min_length,max_length
@@ -47,4 +51,15 @@ pub fn case_row(
 
 fn case_cells(serial: Str) -> Text {
   if serial.is_empty() { "," } else { "{case_gtin},{serial}" }
+}
+
+pub fn stock_of(rows: [Text]) -> Stock { Stock.parse(stock_header + rows.join("")) }
+
+// The batch BAD is recalled, it's 2027-03-01, and the customer asks for 180 days.
+pub fn verdict_on_case(stock: Stock, serial: Code) -> Verdict {
+  from stock
+
+  recalls = Recalls.parse("product,batch\n{pack_gtin},BAD\n{case_gtin},BAD")
+  entry = stock.entry(case_id(serial)) else panic("not in stock")
+  judge(stock, entry.label, Criteria { recalls, today: date("2027-03-01"), min_shelf_life: 180 })
 }

@@ -80,7 +80,7 @@ test "which packs have to come out depends on the customer" {
   recalled = "recalled {pack_gtin} p4 BAD 2029-12-31 {case_gtin} inner\n"
   with_server(() => {
     expect send("SCAN 1 1001 {case_barcode("mixed")}") == "OPEN 1 1 1\n{recalled}"
-    expect send("SCAN 2 1002 {case_barcode("mixed")}") == "OPEN 2 2 2\n{short_dated}{recalled}"
+    expect send("SCAN 2 1002 {case_barcode("mixed")}") == "OPEN 2 2 2\n{recalled}{short_dated}"
   })
 }
 

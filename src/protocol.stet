@@ -1,7 +1,8 @@
 // The datagrams that a scanner and the server exchange. README.md describes them.
 import ./customers { CustomerNumber }
 import ./fitness { Fault }
-import ./verdict { HoldReason, Removal, Verdict }
+import ./opening { Removal }
+import ./verdict { HoldReason, Verdict }
 
 pub const max_request_size = 4096
 const max_tag_size = 40
@@ -69,10 +70,13 @@ pub fn reply(tag: Tag, verdict: Verdict) -> Text {
   claim if verdict is :hold(:unfit(fault)) { result == "HOLD {tag} {spelling(fault)}\n" }
 
   // The total is of all the packs to remove, and not just those that are listed.
-  claim if verdict is :open(removals) { result.starts_with("OPEN {tag} {removals.size} ") }
+  claim if verdict is :open(opening) {
+    result.starts_with("OPEN {tag} {opening.faults.count(fault => fault is not none)} ")
+  }
 
   // The lines are those of the first ten packs to remove, or of all if there are fewer.
-  claim if verdict is :open(removals) {
+  claim if verdict is :open(opening) {
+    removals = opening.removals()
     count = min(removals.size, 10)
     result == "OPEN {tag} {removals.size} {count}\n" + removals[..count].map(removal_line).join("")
   }
@@ -80,7 +84,8 @@ pub fn reply(tag: Tag, verdict: Verdict) -> Text {
   match verdict {
     :ship => "SHIP {tag}\n"
     :hold(reason) => "HOLD {tag} {reason_words(reason)}\n"
-    :open(removals) => {
+    :open(opening) => {
+      removals = opening.removals()
       listed = removals.first_items(max_listed_packs)
       "OPEN {tag} {removals.size} {listed.size}\n" + listed.map(removal_line).join("")
     }

@@ -1,6 +1,4 @@
-import ./helpers { case_gtin, case_id, date, pack_gtin, pack_id }
-import ./label { Label }
-import ./stock { Entry }
+import ./helpers { case_gtin, case_row, pack_gtin, pack_row, stock_of, verdict_on_case }
 
 test "a request has a tag, a customer and a barcode, and may end with a line break" {
   expect parse_request("SCAN a-1 0042 01\u{1d}x{each("", "\n", "\r\n")}")
@@ -21,9 +19,12 @@ test "a datagram with no usable tag isn't a request" {
 // Each of these packs makes the longest line that there can be.
 fn open_reply(tag: Tag, count: Size) -> Text {
   code = "X".repeat(20)
-  label = Label { id: pack_id(code), batch: code, expiry: date("2027-04-01") }
-  pack = Entry { label, holds: 0, inside: case_id(code) }
-  reply(tag, :open(List.filled(count, Removal { pack, fault: :short_dated })))
+  var rows: List<Text> = [case_row(code, count)]
+  for number in 0..count {
+    rows.push(pack_row(number.zero_pad(20), code, code, "2027-04-01"))
+  }
+
+  reply(tag, verdict_on_case(stock_of(rows), code))
 }
 
 test "a shortened list still has the exact total" {
@@ -33,25 +34,22 @@ test "a shortened list still has the exact total" {
   expect lines.size == 1 + listed
 }
 
-test "the lines name the first ten packs to remove, each with its own fault and case" {
-  var packs = List<Entry>()
+test "the lines name the ten worst packs to remove, each with its own fault and case" {
+  var rows: List<Text> = [case_row("top", 12)], lines = List<Text>()
   for number in 0..12 {
-    label = Label { id: pack_id("p{number}"), batch: "B{number}", expiry: date("2027-04-01") }
-    packs.push(Entry { label, holds: 0, inside: case_id("c{number}") })
+    (word, batch, expiry) = match number % 3 {
+      0 => ("short-dated", "B{number}", "2027-04-01")
+      1 => ("expired", "B{number}", "2027-01-01")
+      else => ("recalled", "{"0".repeat(number)}BAD", "2027-04-01")
+    }
+
+    rows.push(case_row("c{number}", 1, inside: "top"))
+    rows.push(pack_row("p{number}", "c{number}", batch, expiry))
+    lines.push("{word} {pack_gtin} p{number} {batch} {expiry} {case_gtin} c{number}\n")
   }
 
-  var removals = List<Removal>()
-  for number, pack in packs {
-    removals.push(Removal { pack, fault: Fault.all[number % 3] })
-  }
-
-  var expected = "OPEN 7 12 10\n"
-  for number in 0..10 {
-    word = ["short-dated", "expired", "recalled"][number % 3]
-    expected.add("{word} {pack_gtin} p{number} B{number} 2027-04-01 {case_gtin} c{number}\n")
-  }
-
-  expect reply("7", :open(removals)) == expected
+  expect reply("7", verdict_on_case(stock_of(rows), "top"))
+    == "OPEN 7 12 10\n" + [2, 5, 8, 11, 1, 4, 7, 10, 0, 3].map(number => lines[number]).join("")
 }
 
 test "the longest reply fits in one small datagram" {

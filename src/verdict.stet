@@ -3,6 +3,7 @@ import time
 import ./barcode { Unreadable }
 import ./fitness { Criteria, Fault, worse }
 import ./label { Id, Label }
+import ./opening { Opening }
 import ./stock { Carton, Entry, Stock }
 
 pub type HoldReason =
@@ -17,10 +18,7 @@ pub type HoldReason =
   | inside_case(Id)       // the record has it sealed in this case
   | contents_unknown(Id)  // what's recorded in this case isn't as many items as it holds
 
-// A pack that has to come out of the carton.
-pub data Removal { pack: read Entry, fault: Fault }
-
-pub type Verdict = ship | hold(HoldReason) | open(List<Removal>)
+pub type Verdict = ship | hold(HoldReason) | open(Opening)
 
 // The record has this very label, on something that's inside no case.
 spec fn matches_record(stock: Stock, scanned: Label) -> Bool {
@@ -59,25 +57,23 @@ spec fn worst_fault(carton: Carton, position: Int, criteria: Criteria) -> Fault 
   if suffers(carton, position, criteria, :expired) { :expired } else { :short_dated }
 }
 
-// Where the affected packs are, among the carton's first `count` items.
-spec fn affected_positions(carton: Carton, count: Int, criteria: Criteria) -> [Int] {
-  range_list(0, count)
-    .filter(at => carton.items[at].entry.holds == 0 and is_affected(carton, at, criteria))
-}
-
-spec fn affected_packs(carton: Carton, count: Int, criteria: Criteria) -> [Entry] {
-  affected_positions(carton, count, criteria).map(at => carton.items[at].entry)
-}
-
-spec fn worst_faults(carton: Carton, count: Int, criteria: Criteria) -> [Fault] {
-  affected_positions(carton, count, criteria).map(at => worst_fault(carton, at, criteria))
+// Each affected pack has the worst fault of its own and its cases', and nothing else has a fault.
+spec fn are_pack_faults(faults: [Fault?], carton: Carton, criteria: Criteria) -> Bool {
+  every at, fault in faults {
+    carton.items.get(at) is some(item)
+      and (fault is not none) == (item.entry.holds == 0 and is_affected(carton, at, criteria))
+      and if fault is some(found) { found == worst_fault(carton, at, criteria) }
+  }
 }
 
 // A short-dated pack can go back on the shelf, so one that's recalled or expired can't pass for it.
-spec fn hides_nothing(removal: Removal, criteria: Criteria) -> Bool {
-  label = removal.pack.label
-  (if criteria.recalls.covers(label) { removal.fault is :recalled })
-    and if label.expiry < criteria.today { removal.fault is not :short_dated }
+spec fn hides_nothing(faults: [Fault?], carton: Carton, criteria: Criteria) -> Bool {
+  every at, item in carton.items {
+    if faults.get(at) is some(some(fault)) {
+      (if criteria.recalls.covers(item.entry.label) { fault is :recalled })
+        and if item.entry.label.expiry < criteria.today { fault is not :short_dated }
+    }
+  }
 }
 
 pub fn judge(stock: Stock, scanned: Label, criteria: Criteria) -> Verdict {
@@ -97,26 +93,16 @@ pub fn judge(stock: Stock, scanned: Label, criteria: Criteria) -> Verdict {
     (result is :ship) == is_all_fit(found, criteria)
   }
 
-  // To open it is to remove each affected pack once, and no other.
-  claim if result is :open(removals) and carton is some(found) {
-    not removals.is_empty()
-      and removals.map(removal => removal.pack) == affected_packs(found, found.items.size, criteria)
-  }
-
-  // Each is listed with the worst fault of its own and its cases'.
-  claim if result is :open(removals) and carton is some(found) {
-    removals.map(removal => removal.fault) == worst_faults(found, found.items.size, criteria)
-      and every removal in removals { hides_nothing(removal, criteria) }
+  // To open it is to remove each affected pack and no other, under its worst fault.
+  claim if result is :open(opening) and carton is some(found) {
+    opening.carton == found
+      and are_pack_faults(opening.faults, found, criteria)
+      and hides_nothing(opening.faults, found, criteria)
   }
 
   // A pack that's scanned by itself is held with its own fault, wherever the record has it.
   claim if stock.entry(scanned.id)?.label == scanned and criteria.fault_of(scanned) is some(fault) {
     result is :hold(:unfit(named)) and named == fault
-  }
-
-  // The scanned carton is never one of the packs to remove.
-  claim if result is :open(removals) {
-    every removal in removals { removal.pack.inside is not none }
   }
 
   entry = stock.entry(scanned.id) else return :hold(:not_in_stock)
@@ -133,37 +119,32 @@ pub fn judge(stock: Stock, scanned: Label, criteria: Criteria) -> Verdict {
 fn judge_contents(carton: Carton, criteria: Criteria) -> Verdict {
   from carton
 
+  proved require criteria.is_fit(carton.items[0].entry.label)
   claim (result is not :hold(_)) == is_fully_recorded(carton)
   claim if result is not :hold(_) { (result is :ship) == is_all_fit(carton, criteria) }
-  claim if result is :open(removals) {
-    not removals.is_empty()
-      and removals.map(removal => removal.pack)
-        == affected_packs(carton, carton.items.size, criteria)
-      and removals.map(removal => removal.fault)
-        == worst_faults(carton, carton.items.size, criteria)
-      and every removal in removals { hides_nothing(removal, criteria) }
+  claim if result is :open(opening) {
+    opening.carton == carton
+      and are_pack_faults(opening.faults, carton, criteria)
+      and hides_nothing(opening.faults, carton, criteria)
   }
 
   if carton.items.first_where(item => item.recorded_inside != item.entry.holds) is some(item) {
     return :hold(:contents_unknown(item.entry.label.id))
   }
 
-  removals = packs_to_remove(carton, criteria)
+  faults = pack_faults(carton, criteria)
   proof unfit_means_a_pack_to_remove(carton, criteria)
-  if removals.is_empty() { :ship } else { :open(removals) }
+  if faults.all(fault => fault is none) { :ship } else { :open(Opening.new(carton, faults)) }
 }
 
 // A pack has to be removed if its own label is at fault, or that of any case around it.
-fn packs_to_remove(carton: Carton, criteria: Criteria) -> List<Removal> {
-  from carton
+fn pack_faults(carton: Carton, criteria: Criteria) -> List<Fault?> {
+  claim result.size == carton.items.size and are_pack_faults(result, carton, criteria)
+  claim hides_nothing(result, carton, criteria)
 
-  claim result.map(removal => removal.pack) == affected_packs(carton, carton.items.size, criteria)
-  claim result.map(removal => removal.fault) == worst_faults(carton, carton.items.size, criteria)
-  claim every removal in result { hides_nothing(removal, criteria) }
-
-  var faults = List<Fault?>(), removals = List<Removal>()
+  var faults = List<Fault?>(), of_packs = List<Fault?>()
   for position, item in carton.items {
-    invariant faults.size == position
+    invariant faults.size == position and of_packs.size == position
     invariant every at in 0..position {
       (faults[at] is not none) == is_affected(carton, at, criteria)
         and (faults[at] == :recalled) == suffers(carton, at, criteria, :recalled)
@@ -172,27 +153,27 @@ fn packs_to_remove(carton: Carton, criteria: Criteria) -> List<Removal> {
         }
     }
 
-    invariant removals.map(removal => removal.pack) == affected_packs(carton, position, criteria)
-    invariant removals.map(removal => removal.fault) == worst_faults(carton, position, criteria)
-    invariant every removal in removals { hides_nothing(removal, criteria) }
+    invariant are_pack_faults(of_packs, carton, criteria)
+    invariant hides_nothing(of_packs, carton, criteria)
 
     inherited = if position == 0 { none } else { faults[item.parent] }
     fault = worse(criteria.fault_of(item.entry.label), inherited)
     faults.push(fault)
-    if item.entry.holds == 0 and fault is some(found) {
-      removals.push(Removal { pack: item.entry, fault: found })
-    }
+    of_packs.push(if item.entry.holds == 0 { fault } else { none })
   }
 
-  removals
+  of_packs
 }
 
 // ## Lemmas
 
+spec fn has_affected_pack(carton: Carton, criteria: Criteria) -> Bool {
+  any at, item in carton.items { item.entry.holds == 0 and is_affected(carton, at, criteria) }
+}
+
 proof fn unfit_means_a_pack_to_remove(carton: Carton, criteria: Criteria) {
   require is_fully_recorded(carton)
-  claim is_all_fit(carton, criteria)
-    == affected_packs(carton, carton.items.size, criteria).is_empty()
+  claim is_all_fit(carton, criteria) == not has_affected_pack(carton, criteria)
 
   if carton.items.find_where(item => not criteria.is_fit(item.entry.label)) is some(unfit) {
     leads_to_a_pack(carton, unfit, criteria)
@@ -206,7 +187,7 @@ proof fn leads_to_a_pack(carton: Carton, position: Int, criteria: Criteria) {
   require is_fully_recorded(carton),
     0 <= position < carton.items.size,
     is_affected(carton, position, criteria)
-  claim not affected_packs(carton, carton.items.size, criteria).is_empty()
+  claim has_affected_pack(carton, criteria)
   decreases carton.items.size - position
 
   if range_list(1, carton.items.size).first_where(at => carton.items[at].parent == position)

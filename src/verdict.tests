@@ -16,8 +16,11 @@ fn outcome(rows: [Text], id: Id, batch: Code = "B1", expiry: Str = "2029-12-31")
   match judge(stock, Label { id, batch, expiry: date(expiry) }, criteria) {
     :ship => :ship
     :hold(reason) => :hold(reason)
-    :open(removals) =>
+    :open(opening) => {
+      removals = opening.removals()
+      expect removals.map(removal => -removal.fault.severity).is_sorted()
       :open(removals.map(removal => "{removal.pack.label.id.serial} {removal.fault.word}").sorted())
+    }
   }
 }
 
