@@ -4,6 +4,8 @@ import time
 // A GTIN. It's kept as a number, so that its 13-digit and 14-digit spellings are the same product.
 pub type Product { number: Int } where number >= 0
 
+pub Product is Ordered
+
 pub Product is Shown, FromText {
   misfit = "must be a GTIN of 8, 12, 13 or 14 digits, with the right check digit"
 
