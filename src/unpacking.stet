@@ -9,6 +9,17 @@ pub type Action = open | remove(Fault)
 // carton.
 pub data Step { action: Action, packs: Size, entry: read Entry, position: Size }
 
+pub fn Step.line(self) -> Text {
+  word = match @action {
+    :open => "open"
+    :remove(fault) => fault.word
+  }
+
+  label = @entry.label
+  around = if @entry.inside is some(case_id) { "{case_id}" } else { "- -" }
+  "{word} {@packs} {label.id} {label.batch} {label.expiry} {around}\n"
+}
+
 // Counts the packs that an item is or contains, by what becomes of them.
 pub data Tally { recalled: Size = 0, expired: Size = 0, short_dated: Size = 0, staying: Size = 0 }
 
