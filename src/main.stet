@@ -84,14 +84,18 @@ fn answer(edit folder: RecordFolder, request: Request) -> Text {
     (none, _) => result == protocol.reply(request.tag, :hold(:bad_request))
     (_, none) => result == protocol.reply(request.tag, :hold(:records_unavailable))
     (some(scan), some(records)) => any Clock.now() returned now {
-      result == protocol.reply(request.tag, judge_scan(records, scan, morocco.to_local(now).date))
+      result == protocol.reply(
+        request.tag,
+        judge_scan(records, scan, morocco.to_local(now).date),
+        scan.place,
+      )
     }
   }
 
   scan = request.scan else return protocol.reply(request.tag, :hold(:bad_request))
   folder.refresh()
   records = folder.records() else return protocol.reply(request.tag, :hold(:records_unavailable))
-  protocol.reply(request.tag, judge_scan(records, scan, date_in_morocco(Clock.now())))
+  protocol.reply(request.tag, judge_scan(records, scan, date_in_morocco(Clock.now())), scan.place)
 }
 
 // A reply can be many times the size of its request. If any sender got one, a forged address could

@@ -99,6 +99,22 @@ test "a customer may ask for any shelf life, and gets a case that has exactly th
   })
 }
 
+test "a LIST gets the steps, or else the reply that a scan would get, whatever its place" {
+  with_server(() => {
+    expect send("LIST 1 1001 start {case_barcode("mixed")}").lines() == [
+      "PAGE 1 1 0 0 3 1 3 end",
+      "open 1 {case_gtin} mixed B1 2029-12-31 - -",
+      "open 1 {case_gtin} inner B1 2029-12-31 {case_gtin} mixed",
+      "recalled 1 {pack_gtin} p4 BAD 2029-12-31 {case_gtin} inner",
+    ]
+    expect send("LIST 2 1001 end {case_barcode("mixed")}") == "RESTART 2\n"
+    for place in ["start", "end", "9-0"] {
+      expect send("LIST 3 1001 {place} {case_barcode("sound")}") == "SHIP 3\n"
+      expect send("LIST 4 9999 {place} {case_barcode("sound")}") == "HOLD 4 unknown-customer\n"
+    }
+  })
+}
+
 test "a hold gives its reason" {
   with_server(() => {
     expect send("SCAN 1 1001") == "HOLD 1 bad-request\n"
@@ -116,7 +132,11 @@ test "a hold gives its reason" {
       (case_barcode("unlisted"), "contents-unknown {case_gtin} unlisted"),
       ("01{pack_gtin}1729123110BAD\u{1d}21p4", "recalled"),
     ]
-    for (barcode, reason) in cases { expect send("SCAN 1 1001 {barcode}") == "HOLD 1 {reason}\n" }
+    for (barcode, reason) in cases {
+      for request in ["SCAN 1 1001", "LIST 1 1001 start", "LIST 1 1001 end"] {
+        expect send("{request} {barcode}") == "HOLD 1 {reason}\n"
+      }
+    }
   })
 }
 

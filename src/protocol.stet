@@ -2,29 +2,40 @@
 import ./customers { CustomerNumber }
 import ./fitness { Fault }
 import ./opening { Removal }
+import ./pages { page_at }
+import ./unpacking { Unpacking }
 import ./verdict { HoldReason, Verdict }
 
 pub const max_request_size = 4096
-const max_tag_size = 40
+const max_word_size = 40
 
 // With this many, the longest reply fits in 1,232 bytes, which no IPv6 link has to fragment.
 const max_listed_packs = 10
 
-// The scanner's name for one scan. The reply repeats it, since replies can arrive late or twice.
-pub type Tag = Text where 1 <= it.size <= max_tag_size and it.bytes.all(byte => byte is '!'..='~')
+pub type Word = Text where 1 <= it.size <= max_word_size and it.bytes.all(byte => byte is '!'..='~')
 
-pub data Scan { customer: CustomerNumber, barcode: List<u8> }
+// The scanner's name for one request. The reply repeats it, since replies can arrive late or twice.
+pub type Tag = Word
+
+// A LIST has a place, and a SCAN has none.
+pub data Scan { customer: CustomerNumber, barcode: List<u8>, place: Word? = none }
 
 // `scan` is none if what follows the tag is malformed.
 pub data Request { tag: Tag, scan: Scan? }
 
-// Whether `bytes` is the customer's number, a space and the barcode.
+spec fn verb(scan: Scan) -> Str {
+  if scan.place is none { "SCAN" } else { "LIST" }
+}
+
+// Whether `bytes` is the customer's number, any place and the barcode, with a space between each
+// two.
 spec fn spells(bytes: [u8], scan: Scan) -> Bool {
-  space = bytes.size - scan.barcode.size - 1
+  rest = if scan.place is some(place) { place.bytes + [' '] + scan.barcode } else { scan.barcode }
+  space = bytes.size - rest.size - 1
   space >= 0
     and bytes[..space].parse_digits(10) == scan.customer
     and bytes[space] == ' '
-    and bytes[space + 1..] == scan.barcode
+    and bytes[space + 1..] == rest
 }
 
 // Returns none for a datagram that must get no reply. That includes every reply, or two servers
@@ -32,35 +43,53 @@ spec fn spells(bytes: [u8], scan: Scan) -> Bool {
 pub fn parse_request(datagram: [u8]) -> Request? {
   // The tag and the scan are the datagram's own.
   claim if result is some(request) {
-    datagram.trim_end() == "SCAN {request.tag}".bytes or datagram.starts_with("SCAN {request.tag} ")
+    datagram.trim_end() == "SCAN {request.tag}".bytes
+      or datagram.trim_end() == "LIST {request.tag}".bytes
+      or datagram.starts_with("SCAN {request.tag} ")
+      or datagram.starts_with("LIST {request.tag} ")
   }
 
   claim if result is some(request) and request.scan is some(scan) {
-    spells(datagram.trim_end()[request.tag.size + 6..], scan)
+    datagram.starts_with(verb(scan)) and spells(datagram.trim_end()[request.tag.size + 6..], scan)
   }
 
   // Every request that's well formed is read.
   claim every request: Request {
     if request.scan is some(scan)
-        and datagram.trim_end().strip_prefix("SCAN {request.tag} ") is some(after_tag)
+        and datagram.trim_end().strip_prefix("{verb(scan)} {request.tag} ") is some(after_tag)
         and spells(after_tag, scan) {
       result == request
     }
   }
 
   line = datagram.trim_end()
-  (tag, rest) = (try line.strip_prefix("SCAN ")).cut(' ')
-  Request { tag: try Tag.of(try tag.utf8()), scan: parse_scan(rest else []) }
+  is_list = line.starts_with("LIST ")
+  (tag, rest) = (try line.strip_prefix(if is_list { "LIST " } else { "SCAN " })).cut(' ')
+  scan = if is_list { parse_list(rest else []) } else { parse_scan(rest else []) }
+  Request { tag: try Tag.of(try tag.utf8()), scan }
 }
 
 fn parse_scan(bytes: [u8]) -> Scan? {
-  claim every scan: Scan { (result == scan) == spells(bytes, scan) }
+  claim every scan: Scan {
+    (result == scan) == (scan.place is none and spells(bytes, scan))
+  }
 
   (digits, barcode) = bytes.cut(' ')
   Scan { customer: try CustomerNumber.of(try digits.parse_digits(10)), barcode: try barcode }
 }
 
-pub fn reply(tag: Tag, verdict: Verdict) -> Text {
+fn parse_list(bytes: [u8]) -> Scan? {
+  claim every scan: Scan {
+    (result == scan) == (scan.place is not none and spells(bytes, scan))
+  }
+
+  Scan { customer, barcode: rest, .. } = try parse_scan(bytes)
+  (place, barcode) = rest.cut(' ')
+  Scan { customer, barcode: try barcode, place: try Word.of(try place.utf8()) }
+}
+
+// `place` is a LIST's, and only matters if the carton has to be opened.
+pub fn reply(tag: Tag, verdict: Verdict, place: Word? = none) -> Text {
   // Only a carton that may ship is told to, and every reply names its scan.
   claim result.starts_with("SHIP") == (verdict is :ship)
   claim if verdict is :ship { result == "SHIP {tag}\n" }
@@ -70,12 +99,12 @@ pub fn reply(tag: Tag, verdict: Verdict) -> Text {
   claim if verdict is :hold(:unfit(fault)) { result == "HOLD {tag} {spelling(fault)}\n" }
 
   // The total is of all the packs to remove, and not just those that are listed.
-  claim if verdict is :open(opening) {
+  claim if verdict is :open(opening) and place is none {
     result.starts_with("OPEN {tag} {opening.faults.count(fault => fault is not none)} ")
   }
 
   // The lines are those of the first ten packs to remove, or of all if there are fewer.
-  claim if verdict is :open(opening) {
+  claim if verdict is :open(opening) and place is none {
     removals = opening.removals()
     count = min(removals.size, 10)
     result == "OPEN {tag} {removals.size} {count}\n" + removals[..count].map(removal_line).join("")
@@ -84,12 +113,22 @@ pub fn reply(tag: Tag, verdict: Verdict) -> Text {
   match verdict {
     :ship => "SHIP {tag}\n"
     :hold(reason) => "HOLD {tag} {reason_words(reason)}\n"
+    :open(opening) if place is some(wanted) => list_reply(tag, Unpacking.of(opening), wanted)
     :open(opening) => {
       removals = opening.removals()
       listed = removals.first_items(max_listed_packs)
       "OPEN {tag} {removals.size} {listed.size}\n" + listed.map(removal_line).join("")
     }
   }
+}
+
+fn list_reply(tag: Tag, unpacking: Unpacking, place: Word) -> Text {
+  page = page_at(unpacking.steps, place) else return "RESTART {tag}\n"
+  total = unpacking.total
+  counts = "{total.recalled} {total.expired} {total.short_dated}"
+  extent = "{unpacking.steps.size} {page.first} {page.steps.size}"
+  "PAGE {tag} {counts} {extent} {page.next else "end"}\n"
+    + page.steps.map(step => step.line()).join("")
 }
 
 fn reason_words(reason: HoldReason) -> Text {

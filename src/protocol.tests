@@ -10,21 +10,43 @@ test "a malformed request keeps its tag" {
   expect parse_request("SCAN 7{rest}") == Request { tag: "7", scan: none }
 }
 
+test "a LIST has a place before its barcode" {
+  place: Word = each("start", "9-0a", "~".repeat(40))
+  expect parse_request("LIST a-1 0042 {place} 01\u{1d}x y{each("", "\r\n")}")
+    == Request { tag: "a-1", scan: Scan { customer: 42, barcode: copy "01\u{1d}x y".bytes, place } }
+}
+
+test "a LIST with a bad place or no barcode keeps its tag" {
+  rest = each(
+    "",
+    " 42",
+    " 42 start",
+    " 42 start \n",
+    " 42  01",
+    " 42 é 01",
+    " 42 a\tb 01",
+    " x start 01",
+  )
+  expect parse_request("LIST 7{rest}") == Request { tag: "7", scan: none }
+  expect parse_request("LIST 7 42 {"x".repeat(41)} 01") == Request { tag: "7", scan: none }
+}
+
 test "a datagram with no usable tag isn't a request" {
   expect parse_request(each("", "SCAN", "SCAN  42 01", "SCAN a\nb 42 01", "SHIP 7\n")) is none
+  expect parse_request(each("LIST", "LIST  42 start 01", "LIST7 42 start 01")) is none
   expect parse_request("SCAN {"t".repeat(40)} 42 01") is not none
   expect parse_request("SCAN {"t".repeat(41)} 42 01") is none
 }
 
-// Each of these packs makes the longest line that there can be.
-fn open_reply(tag: Tag, count: Size) -> Text {
+// Each of these packs makes the longest line that there can be. One more pack stays in the case.
+fn open_reply(tag: Tag, count: Size, place: Word? = none) -> Text {
   code = "X".repeat(20)
-  var rows: List<Text> = [case_row(code, count)]
+  var rows: List<Text> = [case_row(code, count + 1, batch: code), pack_row("sound", code)]
   for number in 0..count {
     rows.push(pack_row(number.zero_pad(20), code, code, "2027-04-01"))
   }
 
-  reply(tag, verdict_on_case(stock_of(rows), code))
+  reply(tag, verdict_on_case(stock_of(rows), code), place)
 }
 
 test "a shortened list still has the exact total" {
@@ -56,7 +78,18 @@ test "the longest reply fits in one small datagram" {
   expect open_reply("t".repeat(40), 100_000).size <= 1232
 }
 
+test "the longest page fits too, even if each of its numbers grows to ten digits" {
+  tag: Tag = "t".repeat(40)
+  place: Word = open_reply(tag, 20, "start").lines()[0].words().last() else panic("no header")
+  page = open_reply(tag, 20, place)
+  expect page.starts_with("PAGE {tag} 0 0 20 21 9 8 17-")
+
+  // The header has six numbers that can grow, and each line has one.
+  expect page.size + (6 + 8) * 9 <= 1232
+}
+
 test "a reply is never a request" (tag: Tag, reason: HoldReason) {
   expect parse_request(reply(tag, each(Verdict.ship, Verdict.hold(reason)))) is none
   expect parse_request(open_reply(tag, 1)) is none
+  expect parse_request(open_reply(tag, 1, each("start", "end"))) is none
 }
