@@ -38,10 +38,11 @@ def stock_rows():
             batch = "BAD" if pack == 0 else "B1"
             yield f"{PACK},w{case}-{pack},{batch},2069-12-31,0,{CASE},w{case}"
 
-    # One more at the bottom of a chain of cases, which is listed from the inside out.
+    # One more beside a sound pack, in a chain of cases that's listed from the inside out.
+    yield f"{PACK},beside,GOOD,2069-12-31,0,{CASE},d{DEPTH}"
     yield f"{PACK},bottom,BAD,2069-12-31,0,{CASE},d{DEPTH}"
     for depth in range(DEPTH, 0, -1):
-        yield f"{CASE},d{depth},B1,2069-12-31,1,{CASE},d{depth - 1}"
+        yield f"{CASE},d{depth},B1,2069-12-31,{2 if depth == DEPTH else 1},{CASE},d{depth - 1}"
     yield f"{CASE},d0,B1,2069-12-31,1,,"
 
 
@@ -62,6 +63,21 @@ def scan(serial, tag=1):
         return scanner.recv(2000).decode().splitlines()
 
 
+def list_pages(serial, count):
+    """Returns the counts of packs and of steps, and the steps on the first `count` pages."""
+    place, steps, counts = "start", [], set()
+    with new_scanner() as scanner:
+        for _ in range(count):
+            scanner.send(f"LIST 1 1 {place} 01{CASE}1769123110B1\x1d21{serial}".encode())
+            header, *lines = scanner.recv(2000).decode().splitlines()
+            word, tag, *numbers, first, listed, place = header.split()
+            expect([word, tag, first, listed], ["PAGE", "1", str(len(steps) + 1), "8"])
+            counts.add(tuple(map(int, numbers)))
+            steps += lines
+    expect(len(counts), 1)
+    return counts.pop(), steps
+
+
 def expect(actual, expected):
     assert actual == expected, f"got {actual!r}, and not {expected!r}"
 
@@ -73,6 +89,30 @@ def check_largest_cartons():
 
     replace_file("recalls.csv", ["product,batch", f"{PACK},"])
     expect(scan("wide")[0], f"OPEN 1 {CASES * PACKS_PER_CASE} 10")
+    replace_file("recalls.csv", ["product,batch", f"{PACK},BAD"])
+
+
+def check_longest_lists():
+    def opening(packs, serial, around=None):
+        inside = f"{CASE} {around}" if around else "- -"
+        return f"open {packs} {CASE} {serial} B1 2069-12-31 {inside}"
+
+    chain = [opening(1, "d0")] + [opening(1, f"d{n}", f"d{n - 1}") for n in range(1, 24)]
+    expect(list_pages("d0", 3), ((1, 0, 0, DEPTH + 2), chain))
+
+    steps = [opening(CASES, "wide")]
+    for case in sorted(f"w{n}" for n in range(CASES))[:12]:
+        steps.append(opening(1, case, "wide"))
+        steps.append(f"recalled 1 {PACK} {case}-0 BAD 2069-12-31 {CASE} {case}")
+    expect(list_pages("wide", 3), ((CASES, 0, 0, 1 + 2 * CASES), steps[:24]))
+
+    # Now all but one pack in each case has a step of its own.
+    replace_file("recalls.csv", ["product,batch", f"{PACK},B1"])
+    each = PACKS_PER_CASE - 1
+    packs = sorted(f"w0-{n}" for n in range(1, PACKS_PER_CASE))
+    steps = [opening(CASES * each, "wide"), opening(each, "w0", "wide")]
+    steps += [f"recalled 1 {PACK} {pack} B1 2069-12-31 {CASE} w0" for pack in packs]
+    expect(list_pages("wide", 3), ((CASES * each, 0, 0, 1 + CASES * PACKS_PER_CASE), steps[:24]))
     replace_file("recalls.csv", ["product,batch", f"{PACK},BAD"])
 
 
@@ -158,6 +198,7 @@ def main():
             expect(server.stdout.readline(), "listening on %s:%d\n" % ADDRESS)
             for check in [
                 check_largest_cartons,
+                check_longest_lists,
                 check_many_packers,
                 check_damaged_barcodes,
                 check_recalls_of_one_size_and_time,
