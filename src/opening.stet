@@ -65,13 +65,25 @@ pub fn Opening.removals(self) -> List<Removal> {
   claim every removal in result { removal.pack.inside is not none }
 
   var removals = List<Removal>()
-  for fault in [Fault.recalled, Fault.expired, Fault.short_dated] {
-    for at, found in @faults {
-      if found == fault {
-        removals.push(Removal { pack: @carton.items[at].entry, fault })
-      }
+  @add_removals(edit removals, :recalled)
+  @add_removals(edit removals, :expired)
+  @add_removals(edit removals, :short_dated)
+  removals
+}
+
+fn Opening.add_removals(self, edit removals: List<Removal>, fault: Fault) {
+  from self
+
+  spec earlier = old removals
+  claim earlier.is_prefix_of(removals)
+    and @are_at(removals[earlier.size..], @positions_of(fault, @faults.size))
+
+  for at, found in @faults {
+    invariant earlier.is_prefix_of(removals)
+      and @are_at(removals[earlier.size..], @positions_of(fault, at))
+
+    if found == fault {
+      removals.push(Removal { pack: @carton.items[at].entry, fault })
     }
   }
-
-  removals
 }

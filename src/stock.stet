@@ -35,6 +35,13 @@ fn Carton.add(edit self, take entry: Entry, parent: Size) {
   @items.push(Item { entry, parent })
 }
 
+// Whether the item at `position` is the one at `outer`, or is inside it at any depth.
+pub spec fn Carton.is_within(self, position: Int, outer: Int) -> Bool {
+  decreases position
+
+  position == outer or (0 < position < @items.size and @is_within(@items[position].parent, outer))
+}
+
 data Place { carton: Size, position: Size }
 
 pub type Stock { cartons: List<Carton> = [], places: Map<Id, Place> = Map() }

@@ -1,7 +1,9 @@
 // What to open and what to take out of a carton, in the order that a packer does it.
+part proofs/unpacking
+
 import ./fitness { Fault }
 import ./opening { Opening }
-import ./stock { Entry }
+import ./stock { Carton, Entry }
 
 pub type Action = open | remove(Fault)
 
@@ -25,6 +27,29 @@ pub data Tally { recalled: Size = 0, expired: Size = 0, short_dated: Size = 0, s
 
 pub data Unpacking { total: Tally, steps: List<Step> }
 
+// Whether the item at `position` is a pack with this fault, or with none.
+spec fn is_pack_with(opening: Opening, position: Int, fault: Fault?) -> Bool {
+  0 <= position < opening.faults.size
+    and opening.carton.items[position].entry.holds == 0
+    and opening.faults[position] == fault
+}
+
+spec fn packs_within(opening: Opening, outer: Int, fault: Fault?) -> Int {
+  range_list(0, opening.faults.size)
+    .count(at => is_pack_with(opening, at, fault) and opening.carton.is_within(at, outer))
+}
+
+spec fn Tally.is_of(self, opening: Opening, outer: Int) -> Bool {
+  @recalled == packs_within(opening, outer, :recalled)
+    and @expired == packs_within(opening, outer, :expired)
+    and @short_dated == packs_within(opening, outer, :short_dated)
+    and @staying == packs_within(opening, outer, none)
+}
+
+spec fn are_tallies(tallies: [Tally], opening: Opening) -> Bool {
+  tallies.size == opening.faults.size and every at, tally in tallies { tally.is_of(opening, at) }
+}
+
 fn Tally.of_pack(fault: Fault?) -> Tally {
   match fault {
     some(:recalled) => Tally { recalled: 1 }
@@ -35,6 +60,11 @@ fn Tally.of_pack(fault: Fault?) -> Tally {
 }
 
 fn Tally.plus(self, other: Tally) -> Tally {
+  proved require max(
+    max(@recalled + other.recalled, @expired + other.expired),
+    max(@short_dated + other.short_dated, @staying + other.staying),
+  ) <= 1 << 56
+
   Tally {
     recalled: @recalled + other.recalled,
     expired: @expired + other.expired,
@@ -78,17 +108,31 @@ pub fn Unpacking.of(opening: Opening) -> Unpacking {
 }
 
 fn tally_each_item(opening: Opening) -> List<Tally> {
-  items = opening.carton.items
-  var tallies = List.filled(items.size, Tally {})
+  claim are_tallies(result, opening)
 
-  // An item comes after its case, so its tally is complete by the time that it's passed outward.
-  for position, item in reverse items {
-    if item.entry.holds == 0 { tallies[position] = Tally.of_pack(opening.faults[position]) }
-    if position > 0 {
-      tallies[item.parent] = tallies[item.parent].plus(tallies[position])
-    }
+  items = opening.carton.items
+  var tallies = List.filled_by(items.size, at => {
+    if items[at].entry.holds == 0 { Tally.of_pack(opening.faults[at]) } else { Tally {} }
+  })
+
+  prove every at in 0..items.size { tallies[at].is_so_far(opening, at, items.size) } by {
+    none_passed(opening, at, :recalled)
+    none_passed(opening, at, :expired)
+    none_passed(opening, at, :short_dated)
+    none_passed(opening, at, none)
   }
 
+  // An item comes after its case, so its tally is complete by the time that it's passed outward.
+  for position in reverse 1..items.size {
+    invariant tallies.size == items.size
+    invariant every at in 0..items.size { tallies[at].is_so_far(opening, at, position) }
+
+    parent = items[position].parent
+    proof one_more_passed(opening, position)
+    tallies[parent] = tallies[parent].plus(tallies[position])
+  }
+
+  proof all_passed(opening)
   tallies
 }
 
