@@ -89,21 +89,112 @@ fn Tally.rank(self) -> Int {
   if @recalled > 0 { 0 } else if @expired > 0 { 1 } else { 2 }
 }
 
+spec fn has_pack_with(opening: Opening, outer: Int, fault: Fault?) -> Bool {
+  any at in 0..opening.faults.size {
+    is_pack_with(opening, at, fault) and opening.carton.is_within(at, outer)
+  }
+}
+
+spec fn has_pack_to_remove(opening: Opening, outer: Int) -> Bool {
+  any at, fault in opening.faults { fault is not none and opening.carton.is_within(at, outer) }
+}
+
+// Whether every pack that the item is or contains must come out with this fault.
+spec fn is_all(opening: Opening, outer: Int, fault: Fault) -> Bool {
+  every at, item in opening.carton.items {
+    if item.entry.holds == 0 and opening.carton.is_within(at, outer) { opening.faults[at] == fault }
+  }
+}
+
+spec fn is_mixed(opening: Opening, outer: Int) -> Bool {
+  not (is_all(opening, outer, :recalled)
+    or is_all(opening, outer, :expired)
+    or is_all(opening, outer, :short_dated))
+}
+
+spec fn has_step(opening: Opening, position: Int) -> Bool {
+  0 <= position < opening.faults.size
+    and has_pack_to_remove(opening, position)
+    and (position == 0 or is_mixed(opening, opening.carton.items[position].parent))
+}
+
+spec fn Step.is_right(self, opening: Opening) -> Bool {
+  has_step(opening, @position)
+    and @entry == opening.carton.items[@position].entry
+    and @packs
+      == packs_within(opening, @position, :recalled)
+        + packs_within(opening, @position, :expired)
+        + packs_within(opening, @position, :short_dated)
+    and match @action {
+      :open => is_mixed(opening, @position)
+      :remove(fault) => is_all(opening, @position, fault)
+    }
+}
+
+// Whether a packer who does this step takes out the item at `position`, by itself or in a case.
+spec fn Step.takes_out(self, opening: Opening, position: Int) -> Bool {
+  @action is :remove(_) and opening.carton.is_within(position, @position)
+}
+
 pub fn Unpacking.of(opening: Opening) -> Unpacking {
   from opening
 
-  tallies = tally_each_item(opening)
-  inner = inner_steps(opening, tallies)
-
-  // Cases can nest too deeply for recursion.
-  var steps = List<Step>(), waiting: List<Size> = [0]
-  while waiting.pop() is some(position) {
-    tally = tallies[position]
-    entry = opening.carton.items[position].entry
-    steps.push(Step { action: tally.action(), packs: tally.to_remove(), entry, position })
-    waiting.append(inner[position].reversed())
+  // Each item that should have a step has one, with its own label, count and action.
+  claim every step in result.steps { step.is_right(opening) }
+  claim every at in 0..opening.faults.size {
+    if has_step(opening, at) {
+      any step in result.steps { step.position == at }
+    }
   }
 
+  claim every later, second in result.steps {
+    every first in result.steps[..later] { first.position != second.position }
+  }
+
+  // A packer who follows the steps takes out each pack that must come out, under its own fault.
+  claim every at, fault in opening.faults {
+    if fault is not none {
+      any step in result.steps { step.takes_out(opening, at) }
+    }
+  }
+
+  // No other pack comes out, and none is taken for having another fault.
+  claim every step in result.steps {
+    every at, item in opening.carton.items {
+      if item.entry.holds == 0 and step.takes_out(opening, at) {
+        opening.faults[at] is some(fault) and step.action == :remove(fault)
+      }
+    }
+  }
+
+  // Nothing comes out twice.
+  claim every later, second in result.steps {
+    every first in result.steps[..later] {
+      every at in 0..opening.faults.size {
+        not (first.takes_out(opening, at) and second.takes_out(opening, at))
+      }
+    }
+  }
+
+  // The totals are those that a scan counts.
+  claim result.total.recalled == opening.faults.count(fault => fault == :recalled)
+    and result.total.expired == opening.faults.count(fault => fault == :expired)
+    and result.total.short_dated == opening.faults.count(fault => fault == :short_dated)
+
+  tallies = tally_each_item(opening)
+  order = depth_first(opening, inner_steps(opening, tallies))
+  proof tallies_tell(opening, tallies)
+  steps = order.map(position => Step {
+    action: tallies[position].action(),
+    packs: tallies[position].to_remove(),
+    entry: opening.carton.items[position].entry,
+    position,
+  })
+
+  prove every number, step in steps { step.position == order[number] and step.is_right(opening) }
+  proof each_pack_comes_out(opening, steps)
+  proof none_comes_out_twice(opening, steps)
+  proof all_are_in_the_carton(opening)
   Unpacking { total: tallies[0], steps }
 }
 
@@ -136,23 +227,111 @@ fn tally_each_item(opening: Opening) -> List<Tally> {
   tallies
 }
 
+spec fn are_inner_steps(inner: [List<Size>], opening: Opening) -> Bool {
+  inner.size == opening.faults.size and every outer, positions in inner {
+    lists_inner_steps(positions, opening, outer, opening.faults.size)
+  }
+}
+
+// Whether `positions` has each item before `count` that's directly in `outer` and has a step, once.
+spec fn lists_inner_steps(positions: [Size], opening: Opening, outer: Int, count: Int) -> Bool {
+  (every at in positions {
+    0 < at < count and has_step(opening, at) and opening.carton.items[at].parent == outer
+  })
+    and has_no_repeats(positions)
+    and every at in 1..count {
+      if has_step(opening, at) and opening.carton.items[at].parent == outer {
+        any listed in positions { listed == at }
+      }
+    }
+}
+
+spec fn has_no_repeats(positions: [Size]) -> Bool {
+  every later in 0..positions.size {
+    every earlier in 0..later { positions[earlier] != positions[later] }
+  }
+}
+
 // For each item, lists in order those that are directly in it and have a step.
 fn inner_steps(opening: Opening, tallies: [Tally]) -> List<List<Size>> {
+  proved require are_tallies(tallies, opening)
+  claim are_inner_steps(result, opening)
+
+  proof tallies_tell(opening, tallies)
   items = opening.carton.items
   var inner = List.filled(items.size, List<Size>())
   for position in 1..items.size {
+    invariant inner.size == items.size
+    invariant every outer, positions in inner {
+      lists_inner_steps(positions, opening, outer, position)
+    }
+
     parent = items[position].parent
     if tallies[position].to_remove() > 0 and tallies[parent].action() is :open {
       inner[parent].push(position)
     }
   }
 
-  for edit positions in inner {
-    positions.sort_by(at => {
-      id = items[at].entry.label.id
-      (tallies[at].rank(), id.product, id.serial[..])
-    })
+  for outer in 0..items.size {
+    invariant are_inner_steps(inner, opening)
+
+    sort_worst_first(edit inner[outer], opening, tallies)
   }
 
   inner
+}
+
+fn sort_worst_first(edit positions: List<Size>, opening: Opening, tallies: [Tally]) {
+  proved require are_tallies(tallies, opening), every at in positions { at < tallies.size }
+  claim is_permutation(positions, old positions)
+  claim if has_no_repeats(old positions) { has_no_repeats(positions) }
+  claim every at in positions { (old positions).has(at) }
+  claim every at in old positions { positions.has(at) }
+
+  positions.sort_by(at => {
+    id = opening.carton.items[at].entry.label.id
+    (tallies[at].rank(), id.product, id.serial[..])
+  })
+}
+
+// Lists the carton, and follows each item at once with its inner steps. Cases can nest too deeply
+// for recursion.
+fn depth_first(opening: Opening, inner: [List<Size>]) -> List<Size> {
+  proved require are_inner_steps(inner, opening)
+  claim every at in result { has_step(opening, at) }
+  claim every at in 0..opening.faults.size {
+    if has_step(opening, at) {
+      any listed in result { listed == at }
+    }
+  }
+
+  claim has_no_repeats(result)
+
+  proof carton_has_a_step(opening)
+  var order = List<Size>(), waiting: List<Size> = [0]
+  while waiting.pop() is some(position) {
+    invariant every at in order { has_step(opening, at) }
+    invariant every at in waiting { has_step(opening, at) }
+    invariant has_no_repeats(order) and has_no_repeats(waiting)
+    invariant every at in waiting { not order.has(at) }
+    invariant every at: Size {
+      if has_step(opening, at) {
+        (order.has(at) or waiting.has(at))
+          == (at == 0 or order.has(opening.carton.items[at].parent))
+      }
+    }
+
+    order.push(position)
+    waiting.append(inner[position].reversed())
+  }
+
+  prove every at in 0..opening.faults.size {
+    if has_step(opening, at) {
+      any listed in order { listed == at }
+    }
+  } by {
+    reaches_every_step(opening, order, at)
+  }
+
+  order
 }
