@@ -136,6 +136,35 @@ spec fn Step.takes_out(self, opening: Opening, position: Int) -> Bool {
   @action is :remove(_) and opening.carton.is_within(position, @position)
 }
 
+// Whether `position` is directly in a case that `previous` is, or is inside.
+spec fn may_follow(carton: Carton, previous: Int, position: Int) -> Bool {
+  0 < position < carton.items.size and carton.is_within(previous, carton.items[position].parent)
+}
+
+spec fn worst_severity(opening: Opening, outer: Int) -> Int {
+  if has_pack_with(opening, outer, :recalled) { return 3 }
+  if has_pack_with(opening, outer, :expired) { 2 } else { 1 }
+}
+
+// Whether `first` may come before `second`, as far as the order within one case goes.
+spec fn is_in_order(opening: Opening, first: Int, second: Int) -> Bool {
+  items = opening.carton.items
+  if 0 < first < items.size
+      and 0 < second < items.size
+      and items[first].parent == items[second].parent {
+    (one, other) = (items[first].entry.label.id, items[second].entry.label.id)
+    if worst_severity(opening, first) != worst_severity(opening, second) {
+      worst_severity(opening, first) > worst_severity(opening, second)
+    } else if one.product != other.product {
+      one.product < other.product
+    } else {
+      one.serial <= other.serial
+    }
+  } else {
+    true
+  }
+}
+
 pub fn Unpacking.of(opening: Opening) -> Unpacking {
   from opening
 
@@ -149,6 +178,16 @@ pub fn Unpacking.of(opening: Opening) -> Unpacking {
 
   claim every later, second in result.steps {
     every first in result.steps[..later] { first.position != second.position }
+  }
+
+  // The carton comes first, and the steps for what's in a case follow its own at once, in order.
+  claim result.steps.size > 0 and result.steps[0].position == 0
+  claim every number in 1..result.steps.size {
+    may_follow(opening.carton, result.steps[number - 1].position, result.steps[number].position)
+  }
+
+  claim every later, second in result.steps {
+    every first in result.steps[..later] { is_in_order(opening, first.position, second.position) }
   }
 
   // A packer who follows the steps takes out each pack that must come out, under its own fault.
@@ -252,10 +291,17 @@ spec fn has_no_repeats(positions: [Size]) -> Bool {
   }
 }
 
+spec fn are_in_order(opening: Opening, positions: [Size]) -> Bool {
+  every later in 0..positions.size {
+    every earlier in 0..later { is_in_order(opening, positions[earlier], positions[later]) }
+  }
+}
+
 // For each item, lists in order those that are directly in it and have a step.
 fn inner_steps(opening: Opening, tallies: [Tally]) -> List<List<Size>> {
   proved require are_tallies(tallies, opening)
   claim are_inner_steps(result, opening)
+  claim every positions in result { are_in_order(opening, positions) }
 
   proof tallies_tell(opening, tallies)
   items = opening.carton.items
@@ -274,6 +320,7 @@ fn inner_steps(opening: Opening, tallies: [Tally]) -> List<List<Size>> {
 
   for outer in 0..items.size {
     invariant are_inner_steps(inner, opening)
+    invariant every done in 0..outer { are_in_order(opening, inner[done]) }
 
     sort_worst_first(edit inner[outer], opening, tallies)
   }
@@ -283,10 +330,15 @@ fn inner_steps(opening: Opening, tallies: [Tally]) -> List<List<Size>> {
 
 fn sort_worst_first(edit positions: List<Size>, opening: Opening, tallies: [Tally]) {
   proved require are_tallies(tallies, opening), every at in positions { at < tallies.size }
-  claim is_permutation(positions, old positions)
+  claim are_in_order(opening, positions)
   claim if has_no_repeats(old positions) { has_no_repeats(positions) }
   claim every at in positions { (old positions).has(at) }
   claim every at in old positions { positions.has(at) }
+
+  prove every at, tally in tallies { tally.rank() == 3 - worst_severity(opening, at) } by {
+    counted_if_there(opening, at, :recalled)
+    counted_if_there(opening, at, :expired)
+  }
 
   positions.sort_by(at => {
     id = opening.carton.items[at].entry.label.id
@@ -298,6 +350,7 @@ fn sort_worst_first(edit positions: List<Size>, opening: Opening, tallies: [Tall
 // for recursion.
 fn depth_first(opening: Opening, inner: [List<Size>]) -> List<Size> {
   proved require are_inner_steps(inner, opening)
+  proved require every positions in inner { are_in_order(opening, positions) }
   claim every at in result { has_step(opening, at) }
   claim every at in 0..opening.faults.size {
     if has_step(opening, at) {
@@ -305,7 +358,11 @@ fn depth_first(opening: Opening, inner: [List<Size>]) -> List<Size> {
     }
   }
 
-  claim has_no_repeats(result)
+  claim has_no_repeats(result) and are_in_order(opening, result)
+  claim result.size > 0 and result[0] == 0
+  claim every number in 1..result.size {
+    may_follow(opening.carton, result[number - 1], result[number])
+  }
 
   proof carton_has_a_step(opening)
   var order = List<Size>(), waiting: List<Size> = [0]
@@ -319,6 +376,28 @@ fn depth_first(opening: Opening, inner: [List<Size>]) -> List<Size> {
         (order.has(at) or waiting.has(at))
           == (at == 0 or order.has(opening.carton.items[at].parent))
       }
+    }
+
+    invariant if order.is_empty() { waiting == [0] } else { order[0] == 0 }
+    invariant every number in 1..order.size {
+      may_follow(opening.carton, order[number - 1], order[number])
+    }
+
+    invariant if order.size > 0 {
+      every at in waiting { may_follow(opening.carton, order[order.size - 1], at) }
+    }
+
+    invariant every upper in 0..waiting.size {
+      every lower in 0..upper { may_follow(opening.carton, waiting[upper], waiting[lower]) }
+    }
+
+    invariant are_in_order(opening, order)
+    invariant every done in order {
+      every at in waiting { is_in_order(opening, done, at) }
+    }
+
+    invariant every upper in 0..waiting.size {
+      every lower in 0..upper { is_in_order(opening, waiting[upper], waiting[lower]) }
     }
 
     order.push(position)
