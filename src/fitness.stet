@@ -10,6 +10,14 @@ pub table Fault | word: Str     | severity: Int {
   recalled      | "recalled"    | 3
 }
 
+pub spec fn spelling(fault: Fault) -> Str {
+  match fault {
+    :recalled => "recalled"
+    :expired => "expired"
+    :short_dated => "short-dated"
+  }
+}
+
 // All that a label is judged by, in one scan.
 pub data Criteria { recalls: read Recalls, today: time.Date, min_shelf_life: Days }
 

@@ -1,6 +1,6 @@
 // The datagrams that a scanner and the server exchange. README.md describes them.
 import ./customers { CustomerNumber }
-import ./fitness { Fault }
+import ./fitness { spelling }
 import ./opening { Removal }
 import ./pages { page_at }
 import ./unpacking { Unpacking }
@@ -110,6 +110,11 @@ pub fn reply(tag: Tag, verdict: Verdict, place: Word? = none) -> Text {
     result == "OPEN {tag} {removals.size} {count}\n" + removals[..count].map(removal_line).join("")
   }
 
+  // A LIST is answered from this carton's own steps.
+  claim if verdict is :open(opening) and place is some(wanted) {
+    result == list_reply(tag, Unpacking.of(opening), wanted)
+  }
+
   match verdict {
     :ship => "SHIP {tag}\n"
     :hold(reason) => "HOLD {tag} {reason_words(reason)}\n"
@@ -123,6 +128,15 @@ pub fn reply(tag: Tag, verdict: Verdict, place: Word? = none) -> Text {
 }
 
 fn list_reply(tag: Tag, unpacking: Unpacking, place: Word) -> Text {
+  spec all = unpacking.total
+
+  claim match page_at(unpacking.steps, place) {
+    none => result == "RESTART {tag}\n"
+    some(found) => result
+      == "PAGE {tag} {all.recalled} {all.expired} {all.short_dated} {unpacking.steps.size} {found.first} {found.steps.size} {found.next else "end"}\n"
+        + found.steps.map(step => step.line()).join("")
+  }
+
   page = page_at(unpacking.steps, place) else return "RESTART {tag}\n"
   total = unpacking.total
   counts = "{total.recalled} {total.expired} {total.short_dated}"
@@ -147,14 +161,6 @@ fn reason_words(reason: HoldReason) -> Text {
     :unfit(fault) => fault.word
     :inside_case(id) => "inside-case {id}"
     :contents_unknown(id) => "contents-unknown {id}"
-  }
-}
-
-spec fn spelling(fault: Fault) -> Str {
-  match fault {
-    :recalled => "recalled"
-    :expired => "expired"
-    :short_dated => "short-dated"
   }
 }
 

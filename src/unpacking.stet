@@ -1,7 +1,7 @@
 // What to open and what to take out of a carton, in the order that a packer does it.
 part proofs/unpacking
 
-import ./fitness { Fault }
+import ./fitness { Fault, spelling }
 import ./opening { Opening }
 import ./stock { Carton, Entry }
 
@@ -11,7 +11,21 @@ pub type Action = open | remove(Fault)
 // carton.
 pub data Step { action: Action, packs: Size, entry: read Entry, position: Size }
 
+// A line has the action, the count of packs, the item's own label, and the case that it's directly
+// in.
+pub spec fn Step.spelled(self) -> [u8] {
+  action = if @action is :remove(fault) { spelling(fault) } else { "open" }
+  own = @entry.label
+  start = "{action} {@packs} {own.id.product} {own.id.serial} {own.batch} {own.expiry}"
+  match @entry.inside {
+    some(around) => "{start} {around.product} {around.serial}\n".bytes
+    none => "{start} - -\n".bytes
+  }
+}
+
 pub fn Step.line(self) -> Text {
+  claim result.bytes == @spelled()
+
   word = match @action {
     :open => "open"
     :remove(fault) => fault.word
@@ -233,7 +247,7 @@ pub fn Unpacking.of(opening: Opening) -> Unpacking {
   prove every number, step in steps { step.position == order[number] and step.is_right(opening) }
   proof each_pack_comes_out(opening, steps)
   proof none_comes_out_twice(opening, steps)
-  proof all_are_in_the_carton(opening)
+  proof all_are_in_the_carton(opening, tallies[0])
   Unpacking { total: tallies[0], steps }
 }
 

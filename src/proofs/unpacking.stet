@@ -109,13 +109,14 @@ proof fn within_the_carton(carton: Carton, position: Int) {
   claim carton.is_within(position, 0)
 }
 
-proof fn all_are_in_the_carton(opening: Opening) {
-  claim every fault: Fault {
-    packs_within(opening, 0, fault) == opening.faults.count(found => found == fault)
-  } by {
-    prove every at in 0..opening.faults.size { opening.carton.is_within(at, 0) } by {
-      within_the_carton(opening.carton, at)
-    }
+proof fn all_are_in_the_carton(opening: Opening, total: Tally) {
+  require total.is_of(opening, 0)
+  claim total.recalled == opening.faults.count(fault => fault == :recalled)
+  claim total.expired == opening.faults.count(fault => fault == :expired)
+  claim total.short_dated == opening.faults.count(fault => fault == :short_dated)
+
+  prove every at in 0..opening.faults.size { opening.carton.is_within(at, 0) } by {
+    within_the_carton(opening.carton, at)
   }
 }
 
