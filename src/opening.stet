@@ -79,9 +79,6 @@ fn Opening.add_removals(self, edit removals: List<Removal>, fault: Fault) {
     and @are_at(removals[earlier.size..], @positions_of(fault, @faults.size))
 
   for at, found in @faults {
-    invariant earlier.is_prefix_of(removals)
-      and @are_at(removals[earlier.size..], @positions_of(fault, at))
-
     if found == fault {
       removals.push(Removal { pack: @carton.items[at].entry, fault })
     }

@@ -69,7 +69,7 @@ fn place_of(first: Size, list: [u8; 32]) -> Text {
   claim result != "start" and result != "end" and every byte in result.bytes { byte is '!'..='~' }
   claim if first <= 1 << 48 { result.size <= 40 }
 
-  prove if first <= 1 << 48 { decimal(first).size <= 15 } by { unfold decimal(first) 16 }
+  prove if first <= 1 << 48 { decimal(first).size <= 15 }
   check = sha256.sha256(concat([list, "{first}"]))
   "{first}-{codec.hex(check[..check_size])}"
 }
@@ -86,17 +86,7 @@ fn fingerprint(steps: [Step]) -> [u8; 32] {
 
     invariant if done.size < 1 << 60 { hash.has_input(done) }
 
-    spec before = hash
     hash.add(step.line())
-    prove if done.size + step.spelled().size < 1 << 60 {
-      hash.has_input(done + step.spelled())
-    } by {
-      hash.add_appends_input(before, done, step.spelled())
-    }
-  }
-
-  prove if lines.size < 1 << 60 { hash.digest_spec() == sha256_of(lines) } by {
-    hash.digest_matches_spec(lines)
   }
 
   hash.digest()

@@ -268,7 +268,6 @@ fn tally_each_item(opening: Opening) -> List<Tally> {
 
   // An item comes after its case, so its tally is complete by the time that it's passed outward.
   for position in reverse 1..items.size {
-    invariant tallies.size == items.size
     invariant every at in 0..items.size { tallies[at].is_so_far(opening, at, position) }
 
     parent = items[position].parent
@@ -334,7 +333,6 @@ fn inner_steps(opening: Opening, tallies: [Tally]) -> List<List<Size>> {
 
   for outer in 0..items.size {
     invariant are_inner_steps(inner, opening)
-    invariant every done in 0..outer { are_in_order(opening, inner[done]) }
 
     sort_worst_first(edit inner[outer], opening, tallies)
   }

@@ -153,9 +153,6 @@ fn pack_faults(carton: Carton, criteria: Criteria) -> List<Fault?> {
         }
     }
 
-    invariant are_pack_faults(of_packs, carton, criteria)
-    invariant hides_nothing(of_packs, carton, criteria)
-
     inherited = if position == 0 { none } else { faults[item.parent] }
     fault = worse(criteria.fault_of(item.entry.label), inherited)
     faults.push(fault)
@@ -193,8 +190,6 @@ proof fn leads_to_a_pack(carton: Carton, position: Int, criteria: Criteria) {
   if range_list(1, carton.items.size).first_where(at => carton.items[at].parent == position)
       is some(child) {
     leads_to_a_pack(carton, child, criteria)
-  } else {
-    prove carton.items[position].recorded_inside == 0
   }
 }
 

@@ -33,22 +33,6 @@ proof fn none_passed(opening: Opening, outer: Int, fault: Fault?) {
     == if is_pack_with(opening, outer, fault) { 1 } else { 0 }
 }
 
-proof fn reaches_through(carton: Carton, position: Int, outer: Int, passed: Int) {
-  require 0 < passed < carton.items.size
-
-  spec already = has_reached(carton, position, outer, passed + 1)
-  spec newly =
-    outer == carton.items[passed].parent and has_reached(carton, position, passed, passed + 1)
-  claim has_reached(carton, position, outer, passed) == (already or newly)
-  claim not (already and newly)
-
-  decreases position
-
-  if 0 < position < carton.items.size {
-    reaches_through(carton, carton.items[position].parent, outer, passed)
-  }
-}
-
 proof fn counts_through(opening: Opening, outer: Int, fault: Fault?, passed: Int) {
   require 0 < passed < opening.faults.size
   claim packs_so_far(opening, outer, fault, passed)
@@ -60,12 +44,12 @@ proof fn counts_through(opening: Opening, outer: Int, fault: Fault?, passed: Int
       }
 
   spec carton = opening.carton
+
+  // A pack had reached `outer` already, or reaches it now through `passed`, but never both.
   prove every at in 0..opening.faults.size {
     already = has_reached(carton, at, outer, passed + 1)
     newly = outer == carton.items[passed].parent and has_reached(carton, at, passed, passed + 1)
     has_reached(carton, at, outer, passed) == (already or newly) and not (already and newly)
-  } by {
-    reaches_through(carton, at, outer, passed)
   }
 }
 
@@ -86,10 +70,6 @@ proof fn one_more_passed(opening: Opening, passed: Int) {
   }
 }
 
-proof fn reached_is_within(carton: Carton, position: Int, outer: Int) {
-  claim has_reached(carton, position, outer, 1) == carton.is_within(position, outer)
-}
-
 proof fn all_passed(opening: Opening) {
   claim every outer in 0..opening.faults.size {
     every fault: Fault? {
@@ -98,8 +78,6 @@ proof fn all_passed(opening: Opening) {
   } by {
     prove every at in 0..opening.faults.size {
       has_reached(opening.carton, at, outer, 1) == opening.carton.is_within(at, outer)
-    } by {
-      reached_is_within(opening.carton, at, outer)
     }
   }
 }
@@ -168,17 +146,13 @@ proof fn passes_outward(opening: Opening, inner: Int, outer: Int) {
 
   prove every at in 0..opening.faults.size {
     if opening.carton.is_within(at, inner) { opening.carton.is_within(at, outer) }
-  } by {
-    within_in_turn(opening.carton, at, inner, outer)
   }
 }
 
 proof fn carton_has_a_step(opening: Opening) {
   claim has_step(opening, 0)
 
-  prove every at in 0..opening.faults.size { opening.carton.is_within(at, 0) } by {
-    within_the_carton(opening.carton, at)
-  }
+  prove every at in 0..opening.faults.size { opening.carton.is_within(at, 0) }
 }
 
 proof fn its_case_has_a_step(opening: Opening, position: Int) {
@@ -221,7 +195,6 @@ proof fn only_a_case_has_contents(opening: Opening, position: Int, outer: Int) {
   if 0 < position < opening.faults.size {
     parent = opening.carton.items[position].parent
     prove range_list(1, opening.carton.items.size)[position - 1] == position
-    prove opening.carton.items[parent].recorded_inside > 0
     only_a_case_has_contents(opening, parent, outer)
   }
 }
@@ -283,6 +256,8 @@ proof fn one_step_takes_it(opening: Opening, first: Step, second: Step, position
     first.position == second.position
   } by {
     within_in_turn(opening.carton, position, first.position, second.position)
+
+    // One of the two is in the other, and it may be either.
     no_step_in_a_sealed_case(opening, first.position, second.position)
     no_step_in_a_sealed_case(opening, second.position, first.position)
   }
