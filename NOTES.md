@@ -3,6 +3,7 @@
 ## Open questions
 SPEC.md is a short brief. Each of these was decided on the side of not shipping.
 
+- **What if the delivery date has already passed?** Shelf life is counted from today, since the goods can't arrive any sooner. The ticket counts from the delivery date with no exception, but then a late order or a mistyped year would clear packs that have expired or have too little left, against rule 2. The request isn't refused, and the reply doesn't say that its date has passed.
 - **Where do the records come from?** The wholesaler's own systems export them as CSV files, and the server only reads them. Nothing that arrives over UDP, where a sender can be forged, can change a record.
 - **May a pack ship by itself while the stock record has it sealed in a case?** No. Either the record is out of date or the serial number has been copied, so it's held until the record is corrected.
 - **When is a case held, and when is it opened?** It's held if its own label is recalled or too close to expiry, and opened if only something inside it is. So a case that's held as `short-dated` may have recalled packs in it, which the reply doesn't mention, even to LIST. It still ships to nobody.
@@ -22,11 +23,15 @@ SPEC.md is a short brief. Each of these was decided on the side of not shipping.
 10. A packer who follows the pages from `start` to `end` takes out exactly the packs that a scan counts, each once and under its worst fault.
 11. Pages of two different lists never pass for one.
 12. LIST never clears a carton that SCAN wouldn't.
+13. A carton that's cleared for a delivery date has the customer's minimum left on that date, in every pack at any depth.
+14. A delivery date counts for its own request alone. With no date, shelf life is counted from today.
 
 ## Other rules
 - A pack is good through its expiry date, and exactly the customer's minimum shelf life is enough.
 - Today is the date in Morocco, by the time zone data that the server was built with.
-- In a barcode's expiry date, day 00 is the month's last, and the year is from 49 before this one to 50 after.
+- Only a label that has run out by today is `expired`. One that runs out before the delivery is `short-dated`.
+- A delivery date may be any day from 0000-01-01 to 9999-12-31.
+- In a barcode's expiry date, day 00 is the month's last, and the year is from 49 before this one to 50 after, whatever the delivery date.
 - A barcode may repeat a field only with the same value.
 - A GTIN's leading zeros don't matter, and nor do a customer number's.
 - A recall's batch can't be `NULL` in mixed case either, such as `Null`.
@@ -38,7 +43,7 @@ SPEC.md is a short brief. Each of these was decided on the side of not shipping.
 - A file that's replaced in the 20 ms before it's read is opened again. After five such tries, the scan is held.
 - A scan changes nothing, so a carton can be cleared again until it's taken out of the stock record.
 - OPEN lists recalled packs first, then expired, then short-dated.
-- A place is good for as long as every step of its list is the same, whoever sends it and for whichever customer.
+- A place is good for as long as every step of its list is the same, whoever sends it and for whichever customer or delivery date.
 - A place can't have a control character, just as a tag can't.
 - A place whose step number has been changed is meaningless, so a slip can't skip a page.
 - A case with an unfit label is still opened if some of its packs have a worse fault than the rest.
