@@ -19,10 +19,23 @@ pub spec fn spelling(fault: Fault) -> Str {
 }
 
 // All that a label is judged by, in one scan.
-pub data Criteria { recalls: read Recalls, today: time.Date, min_shelf_life: Days }
+pub data Criteria {
+  recalls: read Recalls,
+  today: time.Date,
+  min_shelf_life: Days,
+  delivery: time.Date? = none,
+}
+
+// Whether the label has the customer's minimum left today, and on the delivery date if there is
+// one.
+pub spec fn Criteria.lasts_long_enough(self, label: Label) -> Bool {
+  last_good_day = label.expiry.day_number() - @min_shelf_life
+  @today.day_number() <= last_good_day
+    and if @delivery is some(date) { date.day_number() <= last_good_day }
+}
 
 pub spec fn Criteria.is_fit(self, label: Label) -> Bool {
-  not @recalls.covers(label) and label.expiry.day_number() >= @today.day_number() + @min_shelf_life
+  not @recalls.covers(label) and @lasts_long_enough(label)
 }
 
 // A label may have several faults.
@@ -30,7 +43,7 @@ pub spec fn Criteria.has_fault(self, label: Label, fault: Fault) -> Bool {
   match fault {
     :recalled => @recalls.covers(label)
     :expired => label.expiry < @today
-    :short_dated => label.expiry.day_number() < @today.day_number() + @min_shelf_life
+    :short_dated => not @lasts_long_enough(label)
   }
 }
 
@@ -39,12 +52,16 @@ pub fn Criteria.fault_of(self, label: Label) -> Fault? {
   claim (result == :recalled) == @recalls.covers(label)
   claim (result == :expired) == (@has_fault(label, :expired) and not @has_fault(label, :recalled))
 
-  // Whatever the customer will accept, nothing that has expired is passed.
+  // Whatever the customer will accept, and whatever the delivery date, nothing that has expired is
+  // passed.
   claim if label.expiry < @today { result == :expired or result == :recalled }
 
   if @recalls.covers(label) { return :recalled }
-  days_left = time.days_between(@today, label.expiry)
-  if days_left < 0 { :expired } else if days_left < @min_shelf_life { :short_dated } else { none }
+  if label.expiry < @today { return :expired }
+
+  // The goods can't arrive before today, even if the order says that they're due sooner.
+  arrival = if @delivery is some(date) and date > @today { date } else { @today }
+  if time.days_between(arrival, label.expiry) < @min_shelf_life { :short_dated } else { none }
 }
 
 // A short-dated pack can go back on the shelf, so that fault must never hide a worse one.

@@ -1,9 +1,15 @@
 import ./helpers { date, pack_gtin, pack_id }
 import ./label { Code }
 
-fn fault(expiry: Str, min_shelf_life: Days, batch: Code = "B1") -> Fault? {
+fn fault(expiry: Str, min_shelf_life: Days, batch: Code = "B1", delivery: Str? = none) -> Fault? {
   recalls = Recalls.parse("product,batch\n{pack_gtin},BAD")
-  criteria = Criteria { recalls, today: date("2027-03-01"), min_shelf_life }
+  criteria = Criteria {
+    recalls,
+    today: date("2027-03-01"),
+    min_shelf_life,
+    delivery: delivery.map(text => date(text)),
+  }
+
   criteria.fault_of(Label { id: pack_id("1"), batch, expiry: date(expiry) })
 }
 
@@ -25,6 +31,26 @@ test "the ends of the calendar and a huge minimum are judged like any other" {
 
 test "a recall is reported whatever the date" {
   expect fault(each("2020-01-01", "2027-03-02", "2030-01-01"), 180, batch: "BAD") == :recalled
+}
+
+test "exactly the minimum is enough, counted from the delivery date" {
+  expect fault("2027-08-31", 180, delivery: "2027-03-04") is none
+  expect fault("2027-08-30", 180, delivery: "2027-03-04") == :short_dated
+  expect fault("2028-02-29", 0, delivery: "2028-02-29") is none
+}
+
+test "a label that runs out before the delivery is only expired if it already has" {
+  delivery = each("2027-03-02", "9999-12-31")
+  expect fault("2027-03-01", each(0, 180, Int.max_value()), delivery: delivery) == :short_dated
+  expect fault("2027-02-28", 0, delivery: delivery) == :expired
+  expect fault("2027-02-28", 0, batch: "BAD", delivery: delivery) == :recalled
+}
+
+test "a delivery date that has passed counts as today" {
+  delivery = each("2027-03-01", "2027-02-28", "2026-03-01", "0000-01-01")
+  expect fault("2027-08-28", 180, delivery: delivery) is none
+  expect fault("2027-08-27", 180, delivery: delivery) == :short_dated
+  expect fault("2027-02-28", each(0, 180), delivery: delivery) == :expired
 }
 
 test "the worse of two faults is the same either way round" (first: Fault?, second: Fault?) {

@@ -194,7 +194,8 @@ proof fn leads_to_a_pack(carton: Carton, position: Int, criteria: Criteria) {
 }
 
 // `nesting` names the scanned carton, something that's in it, something that's in that, and so on.
-// However long it is, the carton doesn't ship if the last is recalled, expired or short-dated.
+// However long it is, the carton doesn't ship if the last is recalled or expired, or has less than
+// the customer's minimum left, either today or on the delivery date.
 pub proof fn nothing_unfit_ships_at_any_depth(
   stock: Stock,
   scanned: Label,
@@ -209,6 +210,10 @@ pub proof fn nothing_unfit_ships_at_any_depth(
     not criteria.recalls.covers(last.label)
       and last.label.expiry >= criteria.today
       and time.days_between(criteria.today, last.label.expiry) >= criteria.min_shelf_life
+  }
+
+  claim if judge(stock, scanned, criteria) is :ship and criteria.delivery is some(date) {
+    time.days_between(date, last.label.expiry) >= criteria.min_shelf_life
   }
 
   stock.nested_in_one_carton(nesting, nesting.size - 1)

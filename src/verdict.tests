@@ -9,10 +9,16 @@ type Outcome = ship | hold(HoldReason) | open(List<Text>)
 const too_soon = "2027-08-27"
 
 // The batch BAD is recalled, it's 2027-03-01, and the customer asks for 180 days.
-fn outcome(rows: [Text], id: Id, batch: Code = "B1", expiry: Str = "2029-12-31") -> Outcome {
+fn outcome(
+  rows: [Text],
+  id: Id,
+  batch: Code = "B1",
+  expiry: Str = "2029-12-31",
+  delivery: time.Date? = none,
+) -> Outcome {
   stock = Stock.parse(stock_header + rows.join(""))
   recalls = Recalls.parse("product,batch\n{pack_gtin},BAD\n{case_gtin},BAD")
-  criteria = Criteria { recalls, today: date("2027-03-01"), min_shelf_life: 180 }
+  criteria = Criteria { recalls, today: date("2027-03-01"), min_shelf_life: 180, delivery }
   match judge(stock, Label { id, batch, expiry: date(expiry) }, criteria) {
     :ship => :ship
     :hold(reason) => :hold(reason)
@@ -100,7 +106,8 @@ table State   | batch: Str | expiry: Str {
 // Box 0 is the scanned case, box 1 is another, and each later one goes in an earlier one.
 data ModelBox { state: State, parent: Size? }
 
-fn model_outcome(boxes: [ModelBox]) -> Outcome {
+// `delay` is how many days after today the delivery is due.
+fn model_outcome(boxes: [ModelBox], delay: Int = 0) -> Outcome {
   var lines = List<Text>()
   for number, _ in boxes {
     if boxes.any(other => other.parent == number) { continue }
@@ -115,7 +122,7 @@ fn model_outcome(boxes: [ModelBox]) -> Outcome {
       lines.push("{number} recalled")
     } else if states.has(:expired) {
       lines.push("{number} expired")
-    } else if states.has(:short_dated) {
+    } else if states.has(:short_dated) or (delay > 0 and states.has(:just_enough)) {
       lines.push("{number} short-dated")
     }
   }
@@ -139,4 +146,10 @@ test "any nesting gets the model's verdict" (drawn: List<(State, u8)>, seed: u64
   var rng = random.new(seed)
   rng.shuffle(edit rows)
   expect outcome(rows, case_id("0")) == model_outcome(boxes)
+
+  // The last of these is after the short-dated boxes run out, and leaves the sound ones enough.
+  for delay in [-365, -1, 0, 1, 365] {
+    delivery = date("2027-03-01").plus_days(delay)
+    expect outcome(rows, case_id("0"), delivery: delivery) == model_outcome(boxes, delay)
+  }
 }
