@@ -43,7 +43,8 @@ fn date_in_morocco(moment: Moment) -> time.Date { morocco.to_local(moment).date 
 fn judge_scan(records: Records, scan: Scan, today: time.Date) -> Verdict {
   spec shelf_life = records.customers.min_shelf_life_of(scan.customer)
 
-  // Only `verdict.judge` can clear a carton, and it's given this customer's shelf life.
+  // Only `verdict.judge` can clear a carton, and it's given this customer's shelf life and this
+  // request's delivery date.
   claim if result is not :hold(_) {
     shelf_life is not none and barcode.parse(records.fields, scan.barcode, today) succeeds
   }
@@ -55,6 +56,7 @@ fn judge_scan(records: Records, scan: Scan, today: time.Date) -> Verdict {
       recalls: records.recalls,
       today,
       min_shelf_life: days,
+      delivery: scan.delivery,
     })
   }
 
@@ -68,6 +70,7 @@ fn judge_scan(records: Records, scan: Scan, today: time.Date) -> Verdict {
     recalls: records.recalls,
     today,
     min_shelf_life,
+    delivery: scan.delivery,
   })
 }
 

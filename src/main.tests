@@ -99,6 +99,23 @@ test "a customer may ask for any shelf life, and gets a case that has exactly th
   })
 }
 
+test "a delivery date that has passed clears nothing that today wouldn't" {
+  with_server(() => {
+    scan = "SCAN 1 1002@2026-03-01 {case_barcode("summer")}"
+    expect send(scan).starts_with("OPEN 1 1 1\nshort-dated ")
+    move_clock(24h * 123)
+    expect send(scan).starts_with("OPEN 1 1 1\nexpired ")
+    expect send("SCAN 2 1002@2026-03-01 {case_barcode("sound")}") == "SHIP 2\n"
+  })
+}
+
+test "a barcode's century goes by today, and not by the delivery date" {
+  (delivery, reply) = each(("1950-01-01", "SHIP 1\n"), ("2129-01-01", "HOLD 1 short-dated\n"))
+  with_server(() => {
+    expect send("SCAN 1 1001@{delivery} {case_barcode("sound")}") == reply
+  })
+}
+
 test "a LIST gets the steps, or else the reply that a scan would get, whatever its place" {
   with_server(() => {
     expect send("LIST 1 1001 start {case_barcode("mixed")}").lines() == [
@@ -133,8 +150,10 @@ test "a hold gives its reason" {
       ("01{pack_gtin}1729123110BAD\u{1d}21p4", "recalled"),
     ]
     for (barcode, reason) in cases {
-      for request in ["SCAN 1 1001", "LIST 1 1001 start", "LIST 1 1001 end"] {
-        expect send("{request} {barcode}") == "HOLD 1 {reason}\n"
+      for order in ["1001", "1001@2029-12-31"] {
+        for request in ["SCAN 1 {order}", "LIST 1 {order} start", "LIST 1 {order} end"] {
+          expect send("{request} {barcode}") == "HOLD 1 {reason}\n"
+        }
       }
     }
   })
@@ -166,6 +185,19 @@ test "packers who scan at once each get their own answer" {
     }))
 
     expect replies == ["SHIP 0\n", "HOLD 1 not-in-stock\n", "SHIP 2\n", "HOLD 3 not-in-stock\n"]
+  })
+}
+
+test "packers who scan one carton at once are each answered for their own delivery date" {
+  orders = ["1001@2030-01-01", "1001", "1001@2029-12-31", "1001@9999-12-31"]
+  with_server(() => {
+    for packer in 0..4 { udp_connect_to("packer-{packer}", 8090) }
+
+    replies = simulate(only: [], () => tasks.map_index(4, packer => {
+      send("SCAN {packer} {orders[packer]} {case_barcode("sound")}", scanner: "packer-{packer}")
+    }))
+
+    expect replies == ["HOLD 0 short-dated\n", "SHIP 1\n", "SHIP 2\n", "HOLD 3 short-dated\n"]
   })
 }
 

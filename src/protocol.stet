@@ -1,4 +1,5 @@
 // The datagrams that a scanner and the server exchange. README.md describes them.
+import time
 import ./customers { CustomerNumber }
 import ./fitness { spelling }
 import ./opening { Removal }
@@ -18,7 +19,12 @@ pub type Word = Text where 1 <= it.size <= max_word_size and it.bytes.all(byte =
 pub type Tag = Word
 
 // A LIST has a place, and a SCAN has none.
-pub data Scan { customer: CustomerNumber, barcode: List<u8>, place: Word? = none }
+pub data Scan {
+  customer: CustomerNumber,
+  barcode: List<u8>,
+  place: Word? = none,
+  delivery: time.Date? = none,
+}
 
 // `scan` is none if what follows the tag is malformed.
 pub data Request { tag: Tag, scan: Scan? }
@@ -27,13 +33,22 @@ spec fn verb(scan: Scan) -> Str {
   if scan.place is none { "SCAN" } else { "LIST" }
 }
 
-// Whether `bytes` is the customer's number, any place and the barcode, with a space between each
-// two.
+// Whether `bytes` is the customer's number, followed by `@` and the delivery date if there is one.
+spec fn spells_order(bytes: [u8], customer: CustomerNumber, delivery: time.Date?) -> Bool {
+  date = delivery else return bytes.parse_digits(10) == customer
+  sign = bytes.size - 11
+  sign >= 0
+    and bytes[..sign].parse_digits(10) == customer
+    and bytes[sign] == '@'
+    and bytes[sign + 1..] == time.date_text(date)
+}
+
+// Whether `bytes` is the order, any place and the barcode, with a space between each two.
 spec fn spells(bytes: [u8], scan: Scan) -> Bool {
   rest = if scan.place is some(place) { place.bytes + [' '] + scan.barcode } else { scan.barcode }
   space = bytes.size - rest.size - 1
   space >= 0
-    and bytes[..space].parse_digits(10) == scan.customer
+    and spells_order(bytes[..space], scan.customer, scan.delivery)
     and bytes[space] == ' '
     and bytes[space + 1..] == rest
 }
@@ -74,8 +89,11 @@ fn parse_scan(bytes: [u8]) -> Scan? {
     (result == scan) == (scan.place is none and spells(bytes, scan))
   }
 
-  (digits, barcode) = bytes.cut(' ')
-  Scan { customer: try CustomerNumber.of(try digits.parse_digits(10)), barcode: try barcode }
+  (order, barcode) = bytes.cut(' ')
+  (digits, date) = order.cut('@')
+  customer = try CustomerNumber.of(try digits.parse_digits(10))
+  delivery: time.Date? = if date is some(text) { try time.Date.parse(text) } else { none }
+  Scan { customer, delivery, barcode: try barcode }
 }
 
 fn parse_list(bytes: [u8]) -> Scan? {
@@ -83,9 +101,9 @@ fn parse_list(bytes: [u8]) -> Scan? {
     (result == scan) == (scan.place is not none and spells(bytes, scan))
   }
 
-  Scan { customer, barcode: rest, .. } = try parse_scan(bytes)
+  Scan { customer, delivery, barcode: rest, .. } = try parse_scan(bytes)
   (place, barcode) = rest.cut(' ')
-  Scan { customer, barcode: try barcode, place: try Word.of(try place.utf8()) }
+  Scan { customer, delivery, barcode: try barcode, place: try Word.of(try place.utf8()) }
 }
 
 // `place` is a LIST's, and only matters if the carton has to be opened.

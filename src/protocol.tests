@@ -1,4 +1,4 @@
-import ./helpers { case_gtin, case_row, pack_gtin, pack_row, stock_of, verdict_on_case }
+import ./helpers { case_gtin, case_row, date, pack_gtin, pack_row, stock_of, verdict_on_case }
 
 test "a request has a tag, a customer and a barcode, and may end with a line break" {
   expect parse_request("SCAN a-1 0042 01\u{1d}x{each("", "\n", "\r\n")}")
@@ -29,6 +29,46 @@ test "a LIST with a bad place or no barcode keeps its tag" {
   )
   expect parse_request("LIST 7{rest}") == Request { tag: "7", scan: none }
   expect parse_request("LIST 7 42 {"x".repeat(41)} 01") == Request { tag: "7", scan: none }
+}
+
+test "a delivery date may follow the customer's number" {
+  text = each("2029-12-31", "2028-02-29", "0000-01-01", "9999-12-31")
+  scan = Scan { customer: 42, delivery: date(text), barcode: copy "01".bytes }
+  expect parse_request("SCAN 7 0042@{text} 01")?.scan == scan
+  expect parse_request("LIST 7 0042@{text} start 01")?.scan == Scan { ..scan, place: "start" }
+}
+
+test "an @ in a tag, a place or a barcode doesn't begin a date" {
+  word: Word = "1@2029-12-31"
+  expect parse_request("LIST {word} 42 {word} {word}")
+    == Request { tag: word, scan: Scan { customer: 42, barcode: copy word.bytes, place: word } }
+}
+
+test "a delivery date has to be a day on the calendar, written in full" {
+  text = each(
+    "",
+    " 2029-12-31",
+    "2029-02-29",
+    "2100-02-29",
+    "2029-04-31",
+    "2029-12-00",
+    "2029-00-01",
+    "2029-13-01",
+    "2029-1-01",
+    "2029-01-1",
+    "29-12-31",
+    "10000-01-01",
+    "+029-12-31",
+    "2029-+1-31",
+    "2029/12/31",
+    "20291231",
+    "2029-12-31T09:00",
+    "2029-12-31\t",
+    "2029-12-31@",
+    "@2029-12-31",
+  )
+  expect parse_request("SCAN 7 42@{text} 01") == Request { tag: "7", scan: none }
+  expect parse_request("LIST 7 42@{text} start 01") == Request { tag: "7", scan: none }
 }
 
 test "a datagram with no usable tag isn't a request" {
