@@ -681,8 +681,8 @@ test "a pack to remove is shown with the stock record's batch" {
 const c100 = "01161180000000101739063010AX117\u{1d}21C100"
 const l1 = "01261180000000171739063010MIX9\u{1d}21L1"
 
-fn list(barcode: Str, place: Str = "start", customer: Int = 1002) -> List<Text> {
-  send("LIST t {customer} {place} {barcode}").lines().map(line => "{line}")
+fn list(barcode: Str, place: Str = "start", order: Str = "1002") -> List<Text> {
+  send("LIST t {order} {place} {barcode}").lines().map(line => "{line}")
 }
 
 fn recall(rows: Str) { write_rows("records/recalls.csv", "product,batch\n{rows}") }
@@ -765,7 +765,7 @@ fn list_a_pallet() {
   scan = send("SCAN t 1002 {l1}")
   expect scan.starts_with("OPEN t 96 10\n") and scan.count("\nrecalled {pack_gtin} K17-") == 10
   expect list(l1) == ["PAGE t 48 0 48 3 1 3 end", l1_step(96), k17_step, k03_step]
-  expect list(l1, customer: 1001) == ["PAGE t 48 0 0 2 1 2 end", l1_step(48), k17_step]
+  expect list(l1, order: "1001") == ["PAGE t 48 0 0 2 1 2 end", l1_step(48), k17_step]
 }
 
 fn k09_steps(first: Int, last: Int) -> List<Text> {
@@ -814,13 +814,71 @@ fn lose_a_place_when_an_earlier_step_differs(place: Str) {
   write_file("records/recalls.csv", "product,batch\n{ax204}")
   expect list(l1, place) == ["HOLD t records-unavailable"]
   recall("")
-  expect list(l1, place, customer: 1001) == ["SHIP t"]
+  expect list(l1, place, order: "1001") == ["SHIP t"]
 }
 
 fn refuse_what_is_not_a_list_request() {
   expect send("LIST t 1002 start") == "HOLD t bad-request\n"
   expect list(c100, "x".repeat(41)) == ["HOLD t bad-request"]
   expect send(c200_page.join("\n")) == "" and send("RESTART t\n") == ""
+}
+
+fn expect_for_c100(order: Str, reply: Str) {
+  expect send("SCAN t {order} {c100}") == "{reply}\n"
+  expect send("LIST t {order} start {c100}") == "{reply}\n"
+}
+
+fn count_shelf_life_from_the_delivery() {
+  expect_for_c100("1002@2039-01-01", "SHIP t")
+  expect_for_c100("1002@2039-01-02", "HOLD t short-dated")
+  expect_for_c100("1002", "SHIP t")
+  expect_for_c100("1001@2039-06-30", "SHIP t")
+  expect_for_c100("1001@2039-07-01", "HOLD t short-dated")
+  expect_for_c100("1001@9999-12-31", "HOLD t short-dated")
+}
+
+// K03's packs expire on 2027-03-31, which is 30 days from today.
+fn list_packs_that_run_out_before_the_delivery() {
+  expect send("SCAN t 1001@2027-03-31 {l1}") == "SHIP t\n"
+  scan = send("SCAN t 1001@2027-04-01 {l1}")
+  expect scan.lines()[0] == "OPEN t 48 10" and scan.lines().size == 11
+  expect scan.lines()[1..].all(line => line.starts_with("short-dated {pack_gtin} K03-"))
+  expect list(l1, order: "1001@2027-04-01") == ["PAGE t 0 0 48 2 1 2 end", l1_step(48), k03_step]
+}
+
+fn keep_a_place_for_any_date_with_the_same_steps() {
+  recall(ax204)
+  header = list(l1, order: "1001@2027-04-01")[0]
+  place = next_place(header)
+  expect header == "PAGE t 60 0 48 16 1 8 {place}"
+  for order in ["1001@2027-04-02", "1002"] {
+    expect list(l1, place, order)
+      == ["PAGE t 60 0 48 16 9 8 end"] + k09_steps(8, 13) + [k17_step, k03_step]
+  }
+
+  expect list(l1, place, "1001@2027-03-31") == ["RESTART t"]
+}
+
+fn keep_the_worse_faults_for_a_late_delivery() {
+  expect send("SCAN t 1002@2039-01-01 {c200}").lines() == [
+    "OPEN t 2 2",
+    "recalled 06118000000013 P5 AX204 2039-08-31 16118000000010 C201",
+    "expired 06118000000013 P4 AX117 2039-06-30 16118000000010 C201",
+  ]
+}
+
+fn refuse_what_is_not_a_delivery_date() {
+  orders = [
+    "1002@",
+    "@2039-01-01",
+    "1002@2039-02-29",
+    "1002@2039-1-1",
+    "1002@390101",
+    "1002@2039-01-01@2039-01-01",
+  ]
+  for order in orders { expect_for_c100(order, "HOLD t bad-request") }
+
+  expect_for_c100("1003@2039-01-01", "HOLD t unknown-customer")
 }
 
 test "a packer lists cartons while the records change, on one server" {
@@ -838,5 +896,11 @@ test "a packer lists cartons while the records change, on one server" {
     keep_a_place_while_the_steps_are_the_same(place)
     lose_a_place_when_an_earlier_step_differs(place)
     refuse_what_is_not_a_list_request()
+
+    count_shelf_life_from_the_delivery()
+    list_packs_that_run_out_before_the_delivery()
+    keep_a_place_for_any_date_with_the_same_steps()
+    keep_the_worse_faults_for_a_late_delivery()
+    refuse_what_is_not_a_delivery_date()
   })
 }
