@@ -25,7 +25,7 @@ def replace_file(name, lines, modified=None):
     os.replace("draft", name)
 
 
-def stock_rows():
+def stock_rows(bad_expiry="2069-12-31"):
     yield "product,serial,batch,expiry,holds,case_product,case_serial"
     yield f"{CASE},sound,B1,2069-12-31,1,,"
     yield f"{PACK},in-sound,GOOD,2069-12-31,0,{CASE},sound"
@@ -35,12 +35,12 @@ def stock_rows():
     for case in range(CASES):
         yield f"{CASE},w{case},B1,2069-12-31,{PACKS_PER_CASE},{CASE},wide"
         for pack in range(PACKS_PER_CASE):
-            batch = "BAD" if pack == 0 else "B1"
-            yield f"{PACK},w{case}-{pack},{batch},2069-12-31,0,{CASE},w{case}"
+            batch, expiry = ("BAD", bad_expiry) if pack == 0 else ("B1", "2069-12-31")
+            yield f"{PACK},w{case}-{pack},{batch},{expiry},0,{CASE},w{case}"
 
     # One more beside a sound pack, in a chain of cases that's listed from the inside out.
     yield f"{PACK},beside,GOOD,2069-12-31,0,{CASE},d{DEPTH}"
-    yield f"{PACK},bottom,BAD,2069-12-31,0,{CASE},d{DEPTH}"
+    yield f"{PACK},bottom,BAD,{bad_expiry},0,{CASE},d{DEPTH}"
     for depth in range(DEPTH, 0, -1):
         yield f"{CASE},d{depth},B1,2069-12-31,{2 if depth == DEPTH else 1},{CASE},d{depth - 1}"
     yield f"{CASE},d0,B1,2069-12-31,1,,"
@@ -53,22 +53,22 @@ def new_scanner():
     return scanner
 
 
-def request(tag, serial):
-    return f"SCAN {tag} 1 ]d201{CASE}1769123110B1\x1d21{serial}".encode()
+def request(tag, serial, order="1"):
+    return f"SCAN {tag} {order} ]d201{CASE}1769123110B1\x1d21{serial}".encode()
 
 
-def scan(serial, tag=1):
+def scan(serial, tag=1, order="1"):
     with new_scanner() as scanner:
-        scanner.send(request(tag, serial))
+        scanner.send(request(tag, serial, order))
         return scanner.recv(2000).decode().splitlines()
 
 
-def list_pages(serial, count):
+def list_pages(serial, count, order="1"):
     """Returns the counts of packs and of steps, and the steps on the first `count` pages."""
     place, steps, counts = "start", [], set()
     with new_scanner() as scanner:
         for _ in range(count):
-            scanner.send(f"LIST 1 1 {place} 01{CASE}1769123110B1\x1d21{serial}".encode())
+            scanner.send(f"LIST 1 {order} {place} 01{CASE}1769123110B1\x1d21{serial}".encode())
             header, *lines = scanner.recv(2000).decode().splitlines()
             word, tag, *numbers, first, listed, place = header.split()
             expect([word, tag, first, listed], ["PAGE", "1", str(len(steps) + 1), "8"])
@@ -114,6 +114,20 @@ def check_longest_lists():
     steps += [f"recalled 1 {PACK} {pack} B1 2069-12-31 {CASE} w0" for pack in packs]
     expect(list_pages("wide", 3), ((CASES * each, 0, 0, 1 + CASES * PACKS_PER_CASE), steps[:24]))
     replace_file("recalls.csv", ["product,batch", f"{PACK},BAD"])
+
+
+def check_delivery_dates():
+    # Each pack of the batch BAD runs out a day sooner than the rest, and isn't recalled.
+    replace_file("stock.csv", stock_rows(bad_expiry="2069-12-30"))
+    replace_file("recalls.csv", ["product,batch"])
+
+    # These are 180 days before 2069-12-30 and 2069-12-31.
+    in_time, too_late = "1@2069-07-03", "1@2069-07-04"
+    for serial, packs, steps in [("wide", CASES, 1 + 2 * CASES), ("d0", 1, DEPTH + 2)]:
+        expect(scan(serial, order=in_time), ["SHIP 1"])
+        expect(scan(serial, order=too_late)[0], f"OPEN 1 {packs} {min(packs, 10)}")
+        expect(list_pages(serial, 2, too_late)[0], (0, 0, packs, steps))
+        expect(scan(serial), ["SHIP 1"])
 
 
 def check_many_packers():
@@ -199,6 +213,7 @@ def main():
             for check in [
                 check_largest_cartons,
                 check_longest_lists,
+                check_delivery_dates,
                 check_many_packers,
                 check_damaged_barcodes,
                 check_recalls_of_one_size_and_time,
