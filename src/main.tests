@@ -2,8 +2,8 @@
 import net { fake_sender }
 import tasks
 import server/scenarios {
-  checkpoint, move_clock, read_file, remove_file, run_command, send_sigterm, start, udp_connect_to,
-  write_bytes, write_file,
+  checkpoint, main_host, move_clock, read_file, remove_file, run_command, send_sigterm, start,
+  udp_connect_to, write_bytes, write_file,
 }
 import ./helpers { case_gtin, case_row, fields_csv, pack_gtin, pack_row, stock_header }
 
@@ -881,6 +881,51 @@ fn refuse_what_is_not_a_delivery_date() {
   expect_for_c100("1003@2039-01-01", "HOLD t unknown-customer")
 }
 
+// ## Exports and damaged lists, each from a fresh copy of sample/
+
+fn put_sample_back() {
+  for (path, file) in sample_files { write_file(path, file) }
+  expect scan_c200() == c200_opens
+}
+
+fn rename_in(name: Str, file: [u8]) {
+  main_host().run_function(() => {
+    io.save("records/{name}.csv", file, durable: false) catch e { panic("{e}") }
+  })
+}
+
+// Returns the reply to `request`, which is sent halfway through an export that has no C200 and no
+// recalls.
+fn send_during_the_later_export(request: Str, pause: Duration) -> Text {
+  stock = sample_stock.utf8_lossy().lines().filter(row => not row.contains("C20")).join("\n")
+  put_sample_back()
+  rename_in("customers", sample_customers)
+  rename_in("fields", sample_fields)
+  (reply, _) = tasks.all(
+    () => send(request),
+    () => {
+      _ = tasks.sleep(pause)
+      rename_in("stock", stock)
+      rename_in("recalls", with_end_row("product,batch,notice"))
+    },
+  )
+
+  reply
+}
+
+fn scan_during_an_export() {
+  gone = "HOLD t not-in-stock\n"
+  for pause in [10ms, 2ms, 30ms] {
+    scan = send_during_the_later_export("SCAN t 1002 {c200}", pause)
+    expect scan == c200_opens or scan == gone
+    expect scan_c200() == gone
+
+    page = send_during_the_later_export("LIST t 1002 start {c200}", pause)
+    expect page == c200_page.join("\n") + "\n" or page == gone
+    expect send_during_the_later_export("SCAN t 1002 {c100}", pause) == "SHIP t\n"
+  }
+}
+
 test "a packer lists cartons while the records change, on one server" {
   with_sample(() => {
     list_the_sample()
@@ -902,5 +947,7 @@ test "a packer lists cartons while the records change, on one server" {
     keep_a_place_for_any_date_with_the_same_steps()
     keep_the_worse_faults_for_a_late_delivery()
     refuse_what_is_not_a_delivery_date()
+
+    scan_during_an_export()
   })
 }
