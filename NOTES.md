@@ -25,6 +25,8 @@ SPEC.md is a short brief. Each of these was decided on the side of not shipping.
 12. LIST never clears a carton that SCAN wouldn't.
 13. A carton that's cleared for a delivery date has the customer's minimum left on that date, in every pack at any depth.
 14. A delivery date counts for its own request alone. With no date, shelf life is counted from today.
+15. A carton is never cleared unless the four files, as they stood together at one moment after it was scanned, clear it. README.md gives the limits.
+16. One export, renamed in file by file or put in place all at once, doesn't cause a hold. Files that keep changing may, but never a wait without end.
 
 ## Other rules
 - A pack is good through its expiry date, and exactly the customer's minimum shelf life is enough.
@@ -41,6 +43,8 @@ SPEC.md is a short brief. Each of these was decided on the side of not shipping.
 - A line of only commas or spaces isn't blank, so it can't follow the end row.
 - A recall that's made while another file loads counts for the scan that's waiting.
 - A file that's replaced in the 20 ms before it's read is opened again. After five such tries, the scan is held.
+- If the files still aren't in place together after ten rounds of reading, or three reads of the stock, the scan is held. That doesn't stop the server from starting.
+- A link or a subfolder on the way to a file counts as changing when it's replaced, and a subfolder also when a name in it is added or removed. That costs a round, but no new read.
 - A scan changes nothing, so a carton can be cleared again until it's taken out of the stock record.
 - OPEN lists recalled packs first, then expired, then short-dated.
 - A place is good for as long as every step of its list is the same, whoever sends it and for whichever customer or delivery date.

@@ -165,7 +165,7 @@ fn main() -> u8 {
 
   var folder = RecordFolder.new(options.records.path())
   folder.refresh()
-  if folder.records() is none { return 2 }
+  if not folder.has_every_file() { return 2 }
 
   _serving = serving.begin()
   socket = net.listen_udp(options.listen.host, options.listen.port)

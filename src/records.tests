@@ -222,3 +222,45 @@ test "exports that go to and fro never give a mixture, and can be used once they
 
   expect refresh_during(edit exporter, [], edit folder)
 }
+
+// Replaces a file whenever the log says that it's been loaded.
+type Replacer { name: Text, loads: Int = 0, last_line: Text = "" }
+
+Replacer is Log {
+  forward record, is_enabled
+
+  fn line(edit self, line: LogLine) {
+    @last_line = "{line}"
+    if @last_line != "loaded records/{@name}" { return }
+    @loads += 1
+    save("records/{@name}", file_of(:first, @name))
+  }
+}
+
+test "a file that never stops changing is given up on, and the stock after fewer reads" {
+  (name, reads) = each(("stock.csv", max_stock_reads), ("recalls.csv", max_rounds))
+  write_export(:first, "records")
+  var folder = RecordFolder.new("records")
+  var replacer = Replacer { name }
+  with Log = edit replacer { folder.refresh() }
+  expect folder.records() is none and replacer.loads == reads
+  expect replacer.last_line == `can't use records: "its files keep changing"`
+
+  folder.refresh()
+  expect folder.records() is not none
+}
+
+test "a link's target may have .. in it, and a loop of links only causes a hold" {
+  write_export(:first, "records")
+  write_export(:second, "records/second")
+  var folder = RecordFolder.new("records")
+  for target in ["second/../second/stock.csv", "../records/second/stock.csv"] {
+    link("records/stock.csv", target)
+    folder.refresh()
+    expect folder.records().map(sources) == [:first, :first, :second, :first]
+  }
+
+  link("records/stock.csv", "stock.csv")
+  folder.refresh()
+  expect folder.records() is none
+}

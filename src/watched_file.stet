@@ -9,16 +9,16 @@ import tasks
 import unix
 
 // Longer than a tick of the disk's clock, so that any write after a read changes the file's time.
-const settling_time = 20ms
+pub const settling_time = 20ms
 
 // A file that's replaced during that wait is opened again, but a scan can't wait forever.
 const max_tries = 5
 
 // What tells one version of a file from the next. A writer can put `modified` back, and a disk
 // reuses inodes, but only the system can set `changed`.
-data Version { size: Int, modified: FileTime, changed: FileTime, device: Int, inode: Int }
+pub data Version { size: Int, modified: FileTime, changed: FileTime, device: Int, inode: Int }
 
-fn Version.of(file: unix.Metadata) -> Version {
+pub fn Version.of(file: unix.Metadata) -> Version {
   Version {
     size: file.size,
     modified: file.modified,
@@ -31,7 +31,7 @@ fn Version.of(file: unix.Metadata) -> Version {
 pub type WatchedFile<T> {
   path: Path,
   pub readonly contents: T? = none,  // none if the file couldn't be used at the last refresh
-  parsed_version: Version? = none,
+  pub readonly parsed_version: Version? = none,
   logged_problem: Text? = none,
 }
 
@@ -68,7 +68,7 @@ pub fn WatchedFile.refresh<T: Owned, E: Shown>(edit self, parse: fn(Str) -> T fa
   Log.line("loaded {@path.display()}")
 }
 
-fn WatchedFile.is_unchanged<T: Owned>(self) -> Bool {
+pub fn WatchedFile.is_unchanged<T: Owned>(self) -> Bool {
   claim if result {
     @parsed_version is some(parsed)
       and any file_details.metadata(path, follows_links) returned some(now) {
@@ -113,11 +113,19 @@ fn read_whole(path: Path) -> (Version, List<u8>) fails io.Error {
   // A name can change hands at any time, so it's checked once the system has answered.
   claim before file_details.metadata(name, _) { last io.is_open_for_writing(name) returned _ }
 
+  var problem = io.error(path, :changed)
   for _ in 0..max_tries {
-    if read_unless_replaced(path) is some(whole) { return whole }
+    whole = read_unless_replaced(path) catch e {
+      // If a link is turned while it's being followed, the file can seem gone or out of bounds.
+      if e.reason is not :missing | :denied { fail e }
+      problem = e
+      continue
+    }
+
+    return whole else continue
   }
 
-  fail io.error(path, :changed)
+  fail problem
 }
 
 // Returns none if `path` no longer leads to the file that was opened.

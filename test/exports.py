@@ -5,8 +5,10 @@ PROGRAM is the server and PORT a free port. The files are written in the current
 """
 import contextlib
 import os
+import shutil
 import socket
 import subprocess
+import threading
 import time
 from pathlib import Path
 
@@ -101,6 +103,46 @@ def check_link_turned_with_scans_waiting():
             expect(scanner.scan(), opens)
 
 
+def check_old_folder_removed_after_the_turn():
+    write_folder("0", SAMPLE)
+    turn("current", "0")
+    with serving("current") as scanner:
+        for number in range(1, 21):
+            write_folder(str(number), RESPELLED if number % 2 else SAMPLE)
+            for _ in range(100):
+                scanner.send(SCAN_C200)
+            turn("current", str(number))
+            shutil.rmtree(str(number - 1))
+            for _ in range(100):
+                expect(scanner.reply(), OPENS, OPENS_RESPELLED)
+
+
+def check_link_that_never_rests():
+    write_folder("nested/sample", SAMPLE)
+    write_folder("nested/respelled", RESPELLED)
+    for name in SAMPLE:
+        os.symlink(f"now/{name}", f"nested/{name}")
+
+    def turn_until(stop):
+        while not stop.is_set():
+            turn("nested/now", "respelled")
+            turn("nested/now", "sample")
+
+    turn("nested/now", "sample")
+    for records in ["nested/now", "nested"]:
+        stop = threading.Event()
+        turner = threading.Thread(target=turn_until, args=[stop])
+        with serving(records) as scanner:
+            turner.start()
+            try:
+                for _ in range(8):
+                    expect(scanner.scan(), OPENS, OPENS_RESPELLED, UNAVAILABLE)
+            finally:
+                stop.set()
+                turner.join()
+            expect(scanner.scan(), OPENS)
+
+
 def check_two_large_exports():
     packs = "".join(f"06118000000013,L{n},AX117,2039-06-30,0,,\n" for n in range(1_000_000))
     for folder, export in [("large", SAMPLE), ("large-later", LATER)]:
@@ -122,6 +164,8 @@ def main():
     for check in [
         check_files_renamed_in,
         check_link_turned_with_scans_waiting,
+        check_old_folder_removed_after_the_turn,
+        check_link_that_never_rests,
         check_two_large_exports,
     ]:
         began = time.monotonic()
