@@ -926,6 +926,23 @@ fn scan_during_an_export() {
   }
 }
 
+fn hold_a_list_with_a_stray_quote() {
+  path = "records/recalls.csv"
+  rows = "product,batch,notice\n06118000000020,ZZ1,\"Leaking\n{pack_gtin},AX204,Wrong size 5\""
+  put_sample_back()
+  expect_unusable(path, with_end_row(rows), "a cell on line 2 has a line break in it")
+  expect send("SCAN t 1002 {c100}") == "HOLD t records-unavailable\n"
+
+  unquoted = rows.replace(`"`, "")
+  for good in [unquoted, unquoted.replace("Leaking", `"Leaking, size 5"""`)] {
+    write_rows(path, good)
+    expect scan_c200() == c200_opens
+  }
+
+  write_rows("records/customers.csv", "customer,min_shelf_life_days,name\n1002,180,\"Two\nlines\"")
+  expect scan_c200() == c200_opens
+}
+
 test "a packer lists cartons while the records change, on one server" {
   with_sample(() => {
     list_the_sample()
@@ -949,5 +966,6 @@ test "a packer lists cartons while the records change, on one server" {
     refuse_what_is_not_a_delivery_date()
 
     scan_during_an_export()
+    hold_a_list_with_a_stray_quote()
   })
 }
