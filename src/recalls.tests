@@ -68,3 +68,23 @@ test "zeros before a letter don't matter either, and zeros alone aren't the whol
   expect is_recalled("{pack_gtin},{each("a1", "00A1")}", pack_id("1"), each("A1", "0a1"))
   expect not is_recalled("{pack_gtin},{each("A01", "0", "000")}", pack_id("1"), "A1")
 }
+
+// Whoever writes a list sees one recall to a line.
+fn expect_every_line_counts(text: Str, batches: [Code]) {
+  recalls = Recalls.parse(text) catch _ { return }
+  for batch in batches {
+    expect recalls.covers(Label { id: pack_id("1"), batch, expiry: date("2029-12-31") })
+  }
+}
+
+test "wherever the quotes fall, a list that's accepted has the recall on each of its lines" {
+  notes = ["a", `"a`, `a"`, `"a"`, `"`, `""`, `"a""`, `a"""`]
+  line_break = each("\n", "\r\n")
+  heading = each(notes)
+  for first in notes {
+    for second in notes {
+      lines = ["product,batch,{heading}", "{pack_gtin},B1,{first}", "{pack_gtin},B2,{second}"]
+      expect_every_line_counts(lines.join(line_break), ["B1", "B2"])
+    }
+  }
+}
