@@ -40,6 +40,7 @@ SPEC.md is a short brief. Each of these was decided on the side of not shipping.
 - Every pack in an unfit inner case has to be removed, and is listed with the worst fault of its own and its cases': recalled, then expired, then short-dated.
 - One bad row makes its whole file unusable. That includes a repeated customer or serial number, a case that isn't listed, and a case that's inside itself.
 - An end row's cells may be quoted, and a line inside a quoted cell is never an end row.
+- A carriage return by itself in a cell of recalls.csv counts as a line break.
 - A line of only commas or spaces isn't blank, so it can't follow the end row.
 - A recall that's made while another file loads counts for the scan that's waiting.
 - A file that's replaced in the 20 ms before it's read is opened again. After five such tries, the scan is held.

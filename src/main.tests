@@ -327,11 +327,11 @@ test "a shelf life that's cut short doesn't clear a short-dated pack" {
   })
 }
 
-// Adds a column of notes, one of which has a line that could be taken for the end of the file.
-fn as_spreadsheet(rows: Str) -> Text {
+// Adds a column of notes, of which the first is `first_note`.
+fn as_spreadsheet(rows: Str, first_note: Str) -> Text {
   var text = "\u{feff}"
   for number, row in rows.lines() {
-    text.add(if number == 1 { "{row},\"see\nEND OF FILE\n\"\r\n" } else { "{row},note\r\n" })
+    text.add(if number == 1 { "{row},\"{first_note}\"\r\n" } else { "{row},note\r\n" })
   }
 
   text + "END OF FILE,,\r\n\r\n"
@@ -351,7 +351,11 @@ test "wherever a file is cut short, a scan gets the whole file's answer, or is h
         + pack_row("p4", "inner", batch: "BAD"),
     ),
   )
-  whole = if each(false, true) { as_spreadsheet(rows) } else { with_end_row(rows) }
+
+  // This could be taken for the end of the file. A list of recalls can't have it on a line by
+  // itself.
+  note = if name == "recalls" { "see END OF FILE" } else { "see\nEND OF FILE\n" }
+  whole = if each(false, true) { as_spreadsheet(rows, note) } else { with_end_row(rows) }
 
   // The answer depends on the last row of each file.
   scan = "SCAN 1 1002 {case_barcode("mixed")}\u{1d}240{"X".repeat(30)}"

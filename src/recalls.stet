@@ -81,10 +81,47 @@ pub fn Recalls.of(list: [Recall]) -> Recalls {
   recalls
 }
 
+// Ways for a recall to end up where it would be ignored, in a file that's still good CSV.
+pub type LayoutError = line_break(line: Size)
+
+pub LayoutError is Shown {
+  fn text(self) -> Text {
+    match self {
+      :line_break(line) => "a cell on line {line} has a line break in it, so look for a stray quote"
+    }
+  }
+}
+
+spec fn is_one_line_each(rows: [List<List<u8>>]) -> Bool {
+  every row in rows {
+    every cell in row { not cell.has('\n') and not cell.has('\r') }
+  }
+}
+
+fn check_line_breaks(text: Str) {
+  spec table = csv.table_of(csv.without_bom(text, true), ',')
+
+  claim if succeeds { is_one_line_each(table) }
+  claim if fails LayoutError.line_break(_) { not is_one_line_each(table) }
+
+  var reader = csv.reader(text, ',')
+  while reader.next() {
+    invariant reader.separator_byte() == ',' and not reader.is_exact()
+    invariant is_one_line_each(table) == is_one_line_each(csv.table_of(reader.remaining(), ','))
+
+    if reader.row.any(cell => cell.has('\n') or cell.has('\r')) {
+      fail LayoutError.line_break(reader.line)
+    }
+  }
+}
+
 pub fn Recalls.parse(text: Str) -> Recalls {
   // The same goes for the rows of the file.
-  claim if succeeds { csv.decode<Recall>(text, ',') succeeds }
-  claim if csv.decode<Recall>(text, ',') returns rows {
+  claim if succeeds {
+    check_line_breaks(text) succeeds and csv.decode<Recall>(text, ',') succeeds
+  }
+
+  claim if check_line_breaks(text) succeeds and csv.decode<Recall>(text, ',') returns rows {
     succeeds and every label: Label {
       result.covers(label) == rows.any(recall => recall.names(label))
     }
@@ -97,6 +134,7 @@ pub fn Recalls.parse(text: Str) -> Recalls {
     }
   }
 
+  check_line_breaks(text)
   Recalls.of(csv.decode<Recall>(text, ','))
 }
 

@@ -88,3 +88,13 @@ test "wherever the quotes fall, a list that's accepted has the recall on each of
     }
   }
 }
+
+test "a line break in any cell is refused, by the line where that cell begins" {
+  cell = "\"a{each("\n", "\r\n", "\r")}b\""
+  (text, line) = each(
+    ("product,batch,{cell}\n", 1),
+    ("product,batch,notice\n\n{pack_gtin},B1,a\n{pack_gtin},B2,{cell}\n", 4),
+    ("product,batch\n{pack_gtin},{cell}\n", 2),
+  )
+  expect Recalls.parse(text) fails LayoutError.line_break(at) and at == line
+}
