@@ -947,6 +947,30 @@ fn hold_a_list_with_a_stray_quote() {
   expect scan_c200() == c200_opens
 }
 
+fn hold_a_list_with_a_recall_in_its_header() {
+  (path, problem) = ("records/recalls.csv", "a column's name has 8 or more digits in a row")
+  row = "{pack_gtin},AX204,Particles"
+  put_sample_back()
+  expect_unusable(path, with_end_row("product,batch,notice{row}"), problem)
+  for name in ["notice", "notice1234567"] {
+    write_rows(path, "product,batch,{name}\n{row}")
+    expect scan_c200() == c200_opens
+  }
+
+  expect_unusable(path, with_end_row("product,batch,notice12345678\n{row}"), problem)
+
+  put_sample_back()
+  add_columns("stock", "count20270107")
+  expect scan_c200() == c200_opens
+}
+
+// Each row has the header's `names` for its new cells too.
+fn add_columns(file: Str, names: Str) {
+  path = "records/{file}.csv"
+  lines = (read_file(path) else panic("the server started with it")).lines()
+  write_rows(path, lines[..lines.size - 1].map(line => "{line},{names}").join("\n"))
+}
+
 test "a packer lists cartons while the records change, on one server" {
   with_sample(() => {
     list_the_sample()
@@ -971,5 +995,6 @@ test "a packer lists cartons while the records change, on one server" {
 
     scan_during_an_export()
     hold_a_list_with_a_stray_quote()
+    hold_a_list_with_a_recall_in_its_header()
   })
 }
