@@ -1,4 +1,4 @@
-import ./helpers { case_gtin, case_id, date, pack_gtin, pack_id }
+import ./helpers { case_gtin, case_id, date, pack_gtin, pack_id, product }
 import ./label { Id }
 
 fn is_recalled(rows: Str, id: Id, batch: Code) -> Bool {
@@ -70,10 +70,10 @@ test "zeros before a letter don't matter either, and zeros alone aren't the whol
 }
 
 // Whoever writes a list sees one recall to a line.
-fn expect_every_line_counts(text: Str, batches: [Code]) {
+fn expect_every_line_counts(text: Str, batches: [Code], id: Id = pack_id("1")) {
   recalls = Recalls.parse(text) catch _ { return }
   for batch in batches {
-    expect recalls.covers(Label { id: pack_id("1"), batch, expiry: date("2029-12-31") })
+    expect recalls.covers(Label { id, batch, expiry: date("2029-12-31") })
   }
 }
 
@@ -86,6 +86,22 @@ test "wherever the quotes fall, a list that's accepted has the recall on each of
       lines = ["product,batch,{heading}", "{pack_gtin},B1,{first}", "{pack_gtin},B2,{second}"]
       expect_every_line_counts(lines.join(line_break), ["B1", "B2"])
     }
+  }
+}
+
+test "whichever line breaks are left out, a list that's accepted has every recall" {
+  gtin = each("61180000", "611800000000", "6118000000013", pack_gtin)
+  var columns: List<List<Text>> = [
+    ["product", gtin, gtin],
+    ["batch", "B1", "B2"],
+    ["notice", "Leaking", each("", "Particles")],
+  ]
+  for at in 1..columns.size { columns.swap(at, each(0..=at)) }
+
+  lines = List.filled_by(3, row => columns.map(column => column[row]).join(","))
+  for (first, second) in [("", "\n"), ("\n", ""), ("", "")] {
+    text = "{lines[0]}{first}{lines[1]}{second}{lines[2]}\n"
+    expect_every_line_counts(text, ["B1", "B2"], Id { product: product(gtin), serial: "1" })
   }
 }
 
