@@ -81,13 +81,19 @@ pub fn Recalls.of(list: [Recall]) -> Recalls {
   recalls
 }
 
+// The shortest GTIN.
+const min_product_digits = 8
+
 // Ways for a recall to end up where it would be ignored, in a file that's still good CSV.
-pub type LayoutError = line_break(line: Size)
+pub type LayoutError = line_break(line: Size) | product_in_header
 
 pub LayoutError is Shown {
   fn text(self) -> Text {
     match self {
       :line_break(line) => "a cell on line {line} has a line break in it, so look for a stray quote"
+      :product_in_header => {
+        "a column's name has {min_product_digits} or more digits in a row, so a recall may be joined to the header"
+      }
     }
   }
 }
@@ -115,13 +121,47 @@ fn check_line_breaks(text: Str) {
   }
 }
 
+spec fn has_eight_digits(name: [u8]) -> Bool {
+  any at in 0..=name.size - 8 {
+    every next in at..at + 8 { name[next].is_digit() }
+  }
+}
+
+fn could_hide_a_product(name: [u8]) -> Bool {
+  claim result == has_eight_digits(name)
+
+  for end in min_product_digits..=name.size {
+    if name[end - min_product_digits..end].all(byte => byte.is_digit()) { return true }
+  }
+
+  false
+}
+
+fn check_header(text: Str) {
+  spec table = csv.table_of(csv.without_bom(text, true), ',')
+  spec has_product = table.size > 0 and any name in table[0] { has_eight_digits(name) }
+
+  claim if succeeds { not has_product }
+  claim if fails LayoutError.product_in_header { has_product }
+
+  var reader = csv.reader(text, ',')
+  if reader.next() and reader.row.any(name => could_hide_a_product(name)) {
+    fail LayoutError.product_in_header
+  }
+}
+
+fn check_layout(text: Str) {
+  check_line_breaks(text)
+  check_header(text)
+}
+
 pub fn Recalls.parse(text: Str) -> Recalls {
   // The same goes for the rows of the file.
   claim if succeeds {
-    check_line_breaks(text) succeeds and csv.decode<Recall>(text, ',') succeeds
+    check_layout(text) succeeds and csv.decode<Recall>(text, ',') succeeds
   }
 
-  claim if check_line_breaks(text) succeeds and csv.decode<Recall>(text, ',') returns rows {
+  claim if check_layout(text) succeeds and csv.decode<Recall>(text, ',') returns rows {
     succeeds and every label: Label {
       result.covers(label) == rows.any(recall => recall.names(label))
     }
@@ -134,7 +174,7 @@ pub fn Recalls.parse(text: Str) -> Recalls {
     }
   }
 
-  check_line_breaks(text)
+  check_layout(text)
   Recalls.of(csv.decode<Recall>(text, ','))
 }
 

@@ -99,6 +99,7 @@ test "whichever line breaks are left out, a list that's accepted has every recal
   for at in 1..columns.size { columns.swap(at, each(0..=at)) }
 
   lines = List.filled_by(3, row => columns.map(column => column[row]).join(","))
+  expect Recalls.parse(lines.join("\n")) succeeds
   for (first, second) in [("", "\n"), ("\n", ""), ("", "")] {
     text = "{lines[0]}{first}{lines[1]}{second}{lines[2]}\n"
     expect_every_line_counts(text, ["B1", "B2"], Id { product: product(gtin), serial: "1" })
@@ -113,4 +114,10 @@ test "a line break in any cell is refused, by the line where that cell begins" {
     ("product,batch\n{pack_gtin},{cell}\n", 2),
   )
   expect Recalls.parse(text) fails LayoutError.line_break(at) and at == line
+}
+
+test "only digits that are in a row, and in a column's name, count toward the eight" {
+  expect Recalls.parse("product,batch,1234567-1234567,1234,5678\n{pack_gtin},12345678,,,") succeeds
+  name = each("12345678", "a123456789b", `"1,12345678"`)
+  expect Recalls.parse("\u{feff}\n{name},product,batch\n") fails LayoutError.product_in_header
 }
