@@ -4,10 +4,12 @@
 PROGRAM is the server and PORT a free port. The files are written in the current folder.
 """
 import contextlib
+import mmap
 import os
 import shutil
 import socket
 import subprocess
+import tempfile
 import threading
 import time
 from pathlib import Path
@@ -160,6 +162,19 @@ def check_two_large_exports():
         expect(scanner.scan(), NOT_IN_STOCK)
 
 
+def check_recall_written_through_a_map():
+    # On a memory disk, such a write changes none of the file's times.
+    with tempfile.TemporaryDirectory(dir="/dev/shm") as folder:
+        write_folder(folder, {**SAMPLE, "recalls.csv": SAMPLE["recalls.csv"].replace("204", "999")})
+        with serving(folder) as scanner:
+            expect(scanner.scan(), "SHIP t\n")
+            with open(f"{folder}/recalls.csv", "r+b") as file, mmap.mmap(file.fileno(), 0) as mapped:
+                at = mapped.find(b"AX999")
+                mapped[at:at + 5] = b"AX204"
+                mapped.flush()
+            expect(scanner.scan(), OPENS)
+
+
 def main():
     for check in [
         check_files_renamed_in,
@@ -167,6 +182,7 @@ def main():
         check_old_folder_removed_after_the_turn,
         check_link_that_never_rests,
         check_two_large_exports,
+        check_recall_written_through_a_map,
     ]:
         began = time.monotonic()
         check()
