@@ -4,7 +4,7 @@ import sim
 import system { FakeDisk }
 import tasks
 import ./helpers { date, fields_csv, pack_gtin, pack_id, pack_row, stock_header }
-import ./label { Label }
+import ./label { Code, Label }
 
 with Fs, Disk, FileInfo, FileControl = FakeDisk.new()
 
@@ -263,4 +263,34 @@ test "a link's target may have .. in it, and a loop of links only causes a hold"
   link("records/stock.csv", "stock.csv")
   folder.refresh()
   expect folder.records() is none
+}
+
+// ## Writes that leave no trace
+
+fn recalled_batches(edit folder: RecordFolder) -> List<Code>? {
+  folder.refresh()
+  records = try folder.records()
+  batches: List<Code> = ["B1", "B2"]
+  batches.filter(batch => {
+    records.recalls.covers(Label { id: pack_id("1"), batch, expiry: date("2029-12-31") })
+  })
+}
+
+fn version_at(name: Path) -> Version? { Version.of(try file_details.metadata(name, follow: true)) }
+
+test "the recalls in use are those in the file's bytes, even if nothing else about it changes" {
+  write_export(:first, "records")
+  name: Path = if each(false, true) { "records/linked.csv" } else { "records/recalls.csv" }
+  if name.display() != "records/recalls.csv" { link("records/recalls.csv", "linked.csv") }
+  io.save(name, "product,batch\n{pack_gtin},B0\nEND OF FILE")
+  version = version_at(name)
+
+  // One that has an asterisk is unusable.
+  batches: List<Code> = ["B1", "B2", "B*"]
+  var folder = RecordFolder.new("records")
+  for batch in [each(batches), each(batches), each(batches)] {
+    Fs.files[name.display()] = copy "product,batch\n{pack_gtin},{batch}\nEND OF FILE".bytes
+    expect version_at(name) == version
+    expect recalled_batches(edit folder) == if batch == "B*" { none } else { [batch] }
+  }
 }
