@@ -26,7 +26,8 @@ SPEC.md is a short brief. Each of these was decided on the side of not shipping.
 13. A carton that's cleared for a delivery date has the customer's minimum left on that date, in every pack at any depth.
 14. A delivery date counts for its own request alone. With no date, shelf life is counted from today.
 15. A carton is never cleared unless the four files, as they stood together at one moment after it was scanned, clear it. README.md gives the limits.
-16. One export, renamed in file by file or put in place all at once, doesn't cause a hold. Files that keep changing may, but never a wait without end.
+16. A recall in a list that's accepted counts from the next scan, however the file was written.
+17. One export, renamed in file by file or put in place all at once, doesn't cause a hold. Files that keep changing may, but never a wait without end.
 
 ## Other rules
 - A pack is good through its expiry date, and exactly the customer's minimum shelf life is enough.

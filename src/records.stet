@@ -33,13 +33,14 @@ pub type RecordFolder {
   passed: List<Version> = [],    // the links and subfolders that an earlier survey passed
   stood_together: Bool = false,  // whether the last refresh found all four in place at once
 }
+  claim @recalls.compares_bytes
 
 pub fn RecordFolder.new(folder: Path) -> RecordFolder {
   RecordFolder {
     path: folder,
     fields: WatchedFile.new("{folder}/fields.csv"),
     customers: WatchedFile.new("{folder}/customers.csv"),
-    recalls: WatchedFile.new("{folder}/recalls.csv"),
+    recalls: WatchedFile.new("{folder}/recalls.csv", compares_bytes: true),
     stock: WatchedFile.new("{folder}/stock.csv"),
   }
 }
@@ -76,8 +77,12 @@ pub fn RecordFolder.refresh(edit self) {
 
 // Whether the versions that were read were all in the folder at one moment during this call.
 fn RecordFolder.is_in_place(edit self) -> Bool fails io.Error {
+  claim if succeeds and result { WatchedFile<Recalls>.is_unchanged returned true }
+
   if not @has_every_file() { return false }
 
+  // This comes first, so that the survey shows what the other files were as the recalls were read.
+  has_same_recalls = @recalls.is_unchanged()
   now = Survey.of(@path, ["stock.csv", "fields.csv", "customers.csv", "recalls.csv"])
   if now.passed != @passed {
     // As with a file, any change after this wait has a later time.
@@ -85,12 +90,13 @@ fn RecordFolder.is_in_place(edit self) -> Bool fails io.Error {
     return false
   }
 
-  now.files == [
-    @stock.parsed_version,
-    @fields.parsed_version,
-    @customers.parsed_version,
-    @recalls.parsed_version,
-  ]
+  has_same_recalls
+    and now.files == [
+      @stock.parsed_version,
+      @fields.parsed_version,
+      @customers.parsed_version,
+      @recalls.parsed_version,
+    ]
 }
 
 spec fn has_refreshed_all_but_recalls() -> Bool {

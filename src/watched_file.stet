@@ -30,22 +30,29 @@ pub fn Version.of(file: unix.Metadata) -> Version {
 
 pub type WatchedFile<T> {
   path: Path,
+  pub readonly compares_bytes: Bool,
   pub readonly contents: T? = none,  // none if the file couldn't be used at the last refresh
   pub readonly parsed_version: Version? = none,
+  parsed_bytes: List<u8> = [],  // only kept if they're compared
   logged_problem: Text? = none,
 }
 
-pub fn WatchedFile.new<T: Owned>(path: Path) -> WatchedFile<T> { WatchedFile { path } }
+// A write through a memory map may leave a file's version as it was. `compares_bytes` catches that,
+// at the cost of reading the file at every check.
+pub fn WatchedFile.new<T: Owned>(path: Path, compares_bytes: Bool = false) -> WatchedFile<T> {
+  WatchedFile { path, compares_bytes }
+}
 
 // Reads the file again if it has changed. A read that fails is tried again at the next refresh, but
 // a version that doesn't parse isn't.
 pub fn WatchedFile.refresh<T: Owned, E: Shown>(edit self, parse: fn(Str) -> T fails E) {
   // What the file said before is only kept if it's unchanged.
   claim if @contents is some(contents) {
-    (WatchedFile.is_unchanged returned true and identical(@contents, old @contents))
+    (WatchedFile.is_unchanged returned true and identical(self, old self))
       or any read_whole(path) returned (version, bytes) {
         path == @path
           and version == @parsed_version
+          and (bytes == @parsed_bytes or not @compares_bytes)
           and bytes.utf8() is some(text)
           and identical(contents, parse(text))
       }
@@ -62,6 +69,7 @@ pub fn WatchedFile.refresh<T: Owned, E: Shown>(edit self, parse: fn(Str) -> T fa
   @parsed_version = none
   (version, bytes) = read_whole(@path) catch e { return @log_problem("{e.reason}") }
   @parsed_version = version
+  if @compares_bytes { @parsed_bytes = bytes }
   text = bytes.utf8() else return @log_problem("it isn't UTF-8")
   @contents = parse(text) catch e { return @log_problem("{e}") }
   @logged_problem = none
@@ -80,9 +88,22 @@ pub fn WatchedFile.is_unchanged<T: Owned>(self) -> Bool {
       }
   }
 
+  claim if result and @compares_bytes {
+    any io.File.read_all(file, _) returned bytes {
+      file.name == @path.display() and bytes == @parsed_bytes
+    }
+  }
+
   // Whatever is wrong, the read that follows will report it.
   found = file_details.metadata(@path, follow: true) catch _ { return false }
-  found is some(metadata) and Version.of(metadata) == @parsed_version
+  if found is not some(metadata) or Version.of(metadata) != @parsed_version { return false }
+  not @compares_bytes or (@has_same_bytes() catch _ { false })
+}
+
+fn WatchedFile.has_same_bytes<T: Owned>(self) -> Bool fails io.Error {
+  // The path may have come to lead to another file.
+  file = io.open(@path)
+  Version.of(file_details.metadata_of(file)) == @parsed_version and file.read_all() == @parsed_bytes
 }
 
 fn WatchedFile.log_problem<T: Owned>(edit self, problem: Str) {
