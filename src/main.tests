@@ -971,6 +971,19 @@ fn add_columns(file: Str, names: Str) {
   write_rows(path, lines[..lines.size - 1].map(line => "{line},{names}").join("\n"))
 }
 
+fn ignore_columns_that_share_a_name() {
+  put_sample_back()
+  write_rows("records/recalls.csv", "product,batch,note,note\n{pack_gtin},AX204,a,b")
+  expect scan_c200() == c200_opens
+  for file in ["fields", "customers", "stock"] {
+    add_columns(file, "note,note")
+    expect scan_c200() == c200_opens
+  }
+
+  file = with_end_row("product,batch,batch,note\n{pack_gtin},AX204,a,b")
+  expect_unusable("records/recalls.csv", file, "same name")
+}
+
 test "a packer lists cartons while the records change, on one server" {
   with_sample(() => {
     list_the_sample()
@@ -996,5 +1009,6 @@ test "a packer lists cartons while the records change, on one server" {
     scan_during_an_export()
     hold_a_list_with_a_stray_quote()
     hold_a_list_with_a_recall_in_its_header()
+    ignore_columns_that_share_a_name()
   })
 }
