@@ -1,5 +1,6 @@
 // The customers, and the shelf life that each one asks for.
 import csv
+import ./csv_file
 
 pub type CustomerNumber = Int where it >= 0
 pub type Days = Int where it >= 0
@@ -23,16 +24,16 @@ spec fn has_no_repeats(rows: [Row]) -> Bool {
 pub fn Customers.parse(text: Str) -> Customers {
   // A customer has the shelf life that's in their row, and is unknown if they have no row.
   claim if succeeds {
-    rows = csv.decode<Row>(text, ',')
+    rows = csv_file.decode<Row>(text)
     every number: CustomerNumber {
       result.min_shelf_life_of(number)
         == rows.first_where(row => row.customer == number)?.min_shelf_life_days
     }
   }
 
-  claim if csv.decode<Row>(text, ',') returns rows { succeeds == has_no_repeats(rows) }
+  claim if csv_file.decode<Row>(text) returns rows { succeeds == has_no_repeats(rows) }
 
-  rows = csv.decode<Row>(text, ',')
+  rows = csv_file.decode<Row>(text)
   var min_shelf_life = Map<CustomerNumber, Days>()
   for at, row in rows {
     invariant every done in rows[..at] {

@@ -1,5 +1,6 @@
 // The field table, which says what each identifier in a barcode stands for.
 import csv
+import ./csv_file
 
 // A field that means `other` is skipped.
 pub type Meaning = product | batch | expiry | serial | other
@@ -38,10 +39,10 @@ pub TableError is Shown {
 
 pub fn FieldTable.parse(text: Str) -> FieldTable {
   // The table has the file's rows, and no others.
-  claim if succeeds { is_permutation(result.fields, csv.decode<Field>(text, ',')) }
+  claim if succeeds { is_permutation(result.fields, csv_file.decode<Field>(text)) }
 
   // Once they're sorted, an identifier that begins any other begins the next.
-  fields = csv.decode<Field>(text, ',').sorted_by(field => field.identifier[..])
+  fields = csv_file.decode<Field>(text).sorted_by(field => field.identifier[..])
   for at in 1..fields.size {
     invariant every done in 1..at {
       not fields[done].identifier.starts_with(fields[done - 1].identifier)

@@ -1,5 +1,6 @@
 // The products and batches that have been recalled.
 import csv
+import ./csv_file
 import ./label { Code, Label, Product, max_code_size }
 
 // The test for a slip comes first, so that a list that's too long for a Code still gets the advice.
@@ -158,10 +159,10 @@ fn check_layout(text: Str) {
 pub fn Recalls.parse(text: Str) -> Recalls {
   // The same goes for the rows of the file.
   claim if succeeds {
-    check_layout(text) succeeds and csv.decode<Recall>(text, ',') succeeds
+    check_layout(text) succeeds and csv_file.decode<Recall>(text) succeeds
   }
 
-  claim if check_layout(text) succeeds and csv.decode<Recall>(text, ',') returns rows {
+  claim if check_layout(text) succeeds and csv_file.decode<Recall>(text) returns rows {
     succeeds and every label: Label {
       result.covers(label) == rows.any(recall => recall.names(label))
     }
@@ -169,13 +170,13 @@ pub fn Recalls.parse(text: Str) -> Recalls {
 
   // A list is only accepted if each row names one batch, or none.
   claim if succeeds {
-    every row in csv.decode<Recall>(text, ',') {
+    every row in csv_file.decode<Recall>(text) {
       if row.batch is some(batch) { is_one_batch(batch) }
     }
   }
 
   check_layout(text)
-  Recalls.of(csv.decode<Recall>(text, ','))
+  Recalls.of(csv_file.decode<Recall>(text))
 }
 
 pub fn Recalls.covers(self, label: Label) -> Bool {

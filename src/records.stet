@@ -53,6 +53,9 @@ pub fn RecordFolder.refresh(edit self) {
 
   // Records are only taken from a file that has its end row, and from all that's above that.
   claim before csv.decode(rows, _, _) { last end_row.text_above returned above and rows == above }
+  claim before csv.decode_with(rows, _, _, _) {
+    last end_row.text_above returned above and rows == above
+  }
 
   @stood_together = false
   var rounds = 0, stock_reads = 0

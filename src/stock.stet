@@ -1,6 +1,7 @@
 // The stock record: every pack and case, and what's sealed inside what.
 import csv
 import time
+import ./csv_file
 import ./label { Code, Id, Label, Product }
 
 // One row of the stock record. `holds` is how many packs or cases belong directly inside this one,
@@ -239,7 +240,7 @@ fn Row.entry(self) -> Entry fails StockError {
 pub fn Stock.parse(text: Str) -> Stock {
   // Each row of the file is on record just as it's written, and nothing else is.
   claim if succeeds {
-    every row in csv.decode<Row>(text, ',') {
+    every row in csv_file.decode<Row>(text) {
       result.entry(Id { product: row.product, serial: row.serial }) is some(entry)
         and row.describes(entry)
     }
@@ -248,11 +249,11 @@ pub fn Stock.parse(text: Str) -> Stock {
   claim if succeeds {
     every id: Id {
       if result.entry(id) is some(entry) {
-        csv.decode<Row>(text, ',').any(row => row.describes(entry))
+        csv_file.decode<Row>(text).any(row => row.describes(entry))
       }
     }
   }
 
-  entries = csv.decode<Row>(text, ',').map(row => row.entry())
+  entries = csv_file.decode<Row>(text).map(row => row.entry())
   Stock.of(entries)
 }

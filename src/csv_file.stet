@@ -1,0 +1,25 @@
+// The rows of a file of records.
+import csv
+import system
+
+const with_repeats = csv.Options {
+  header_rules: csv.HeaderRules { duplicate_names: :first },
+  max_row_bytes: system.no_limit,  // Otherwise it's 1 MiB.
+}
+
+// Columns that `T` doesn't use are ignored, even if they share a name.
+pub fn decode<T: csv.Csv + Owned>(text: Str) -> List<T> {
+  // decode_with is slower, so it's only for the files that need it.
+  csv.decode<T>(text, ',') catch csv.ParseError { kind: :duplicate_column, line } {
+    if repeats_any(text, csv.column_names<T>()) {
+      fail csv.ParseError { kind: :duplicate_column, line }
+    }
+
+    csv.decode_with<T>(text, with_repeats)
+  }
+}
+
+fn repeats_any(text: Str, names: [Text]) -> Bool {
+  var header = csv.reader(text, ',')
+  header.next() and names.any(name => header.row.count(cell => cell == name) > 1)
+}
