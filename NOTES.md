@@ -3,7 +3,6 @@
 ## Open questions
 SPEC.md is a short brief. Each of these was decided on the side of not shipping.
 
-- **What if the delivery date has already passed?** Shelf life is counted from today, since the goods can't arrive any sooner. The ticket counts from the delivery date with no exception, but then a late order or a mistyped year would clear packs that have expired or have too little left, against rule 2. The request isn't refused, and the reply doesn't say that its date has passed.
 - **Where do the records come from?** The wholesaler's own systems export them as CSV files, and the server only reads them. Nothing that arrives over UDP, where a sender can be forged, can change a record.
 - **May a pack ship by itself while the stock record has it sealed in a case?** No. Either the record is out of date or the serial number has been copied, so it's held until the record is corrected.
 - **When is a case held, and when is it opened?** It's held if its own label is recalled or too close to expiry, and opened if only something inside it is. So a case that's held as `short-dated` may have recalled packs in it, which the reply doesn't mention, even to LIST. It still ships to nobody.
@@ -33,6 +32,7 @@ SPEC.md is a short brief. Each of these was decided on the side of not shipping.
 - A pack is good through its expiry date, and exactly the customer's minimum shelf life is enough.
 - Today is the date in Morocco, by the time zone data that the server was built with.
 - Only a label that has run out by today is `expired`. One that runs out before the delivery is `short-dated`.
+- A delivery date that has passed isn't refused, and the reply doesn't say that it was counted as today.
 - A delivery date may be any day from 0000-01-01 to 9999-12-31.
 - In a barcode's expiry date, day 00 is the month's last, and the year is from 49 before this one to 50 after, whatever the delivery date.
 - A barcode may repeat a field only with the same value.
