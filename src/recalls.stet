@@ -93,7 +93,8 @@ pub LayoutError is Shown {
     match self {
       :line_break(line) => "a cell on line {line} has a line break in it, so look for a stray quote"
       :product_in_header => {
-        "a column's name has {min_product_digits} or more digits in a row, so a recall may be joined to the header"
+        "a column's name has {min_product_digits} or more digits in a row, "
+          + "so a recall may be joined to the header"
       }
     }
   }
@@ -151,18 +152,17 @@ fn check_header(text: Str) {
   }
 }
 
-fn check_layout(text: Str) {
-  check_line_breaks(text)
-  check_header(text)
+spec fn has_good_layout(text: Str) -> Bool {
+  check_line_breaks(text) succeeds and check_header(text) succeeds
 }
 
 pub fn Recalls.parse(text: Str) -> Recalls {
   // The same goes for the rows of the file.
   claim if succeeds {
-    check_layout(text) succeeds and csv_file.decode<Recall>(text) succeeds
+    has_good_layout(text) and csv_file.decode<Recall>(text) succeeds
   }
 
-  claim if check_layout(text) succeeds and csv_file.decode<Recall>(text) returns rows {
+  claim if has_good_layout(text) and csv_file.decode<Recall>(text) returns rows {
     succeeds and every label: Label {
       result.covers(label) == rows.any(recall => recall.names(label))
     }
@@ -175,7 +175,8 @@ pub fn Recalls.parse(text: Str) -> Recalls {
     }
   }
 
-  check_layout(text)
+  check_line_breaks(text)
+  check_header(text)
   Recalls.of(csv_file.decode<Recall>(text))
 }
 

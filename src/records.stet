@@ -13,8 +13,7 @@ import ./watched_file { Version, WatchedFile, settling_time }
 // Each rename of an export can cost a round of reading, but a scan can't wait forever.
 const max_rounds = 10
 
-// The stock can take seconds to read. This leaves room for an export before a scan and one during
-// it.
+// The stock can take seconds to read. An export before a scan and one during it need two reads.
 const max_stock_reads = 3
 
 pub data Records {
