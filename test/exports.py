@@ -162,16 +162,28 @@ def check_two_large_exports():
         expect(scanner.scan(), NOT_IN_STOCK)
 
 
+def check_a_million_recalls():
+    rows = "".join(f"06118000000013,L{n},a,b\n" for n in range(1_000_000))
+    recalls = f"product,batch,note,note\n{rows}06118000000013,AX204,a,b\n{END_ROW}"
+    write_folder("many", {**SAMPLE, "recalls.csv": recalls})
+    with serving("many") as scanner:
+        for _ in range(20):
+            expect(scanner.scan(), OPENS)
+        write_folder("many", {"recalls.csv": recalls.replace("AX204,a", 'AX204,"\n"')})
+        expect(scanner.scan(), UNAVAILABLE)
+
+
 def check_recall_written_through_a_map():
     # On a memory disk, such a write changes none of the file's times.
     with tempfile.TemporaryDirectory(dir="/dev/shm") as folder:
         write_folder(folder, {**SAMPLE, "recalls.csv": SAMPLE["recalls.csv"].replace("204", "999")})
         with serving(folder) as scanner:
             expect(scanner.scan(), "SHIP t\n")
-            with open(f"{folder}/recalls.csv", "r+b") as file, mmap.mmap(file.fileno(), 0) as mapped:
-                at = mapped.find(b"AX999")
-                mapped[at:at + 5] = b"AX204"
-                mapped.flush()
+            with open(f"{folder}/recalls.csv", "r+b") as file:
+                with mmap.mmap(file.fileno(), 0) as mapped:
+                    at = mapped.find(b"AX999")
+                    mapped[at:at + 5] = b"AX204"
+                    mapped.flush()
             expect(scanner.scan(), OPENS)
 
 
@@ -182,6 +194,7 @@ def main():
         check_old_folder_removed_after_the_turn,
         check_link_that_never_rests,
         check_two_large_exports,
+        check_a_million_recalls,
         check_recall_written_through_a_map,
     ]:
         began = time.monotonic()
