@@ -1,16 +1,9 @@
-import ./helpers { date, pack_gtin, pack_id }
+import ./helpers { date, pack_id, usual_criteria }
 import ./label { Code }
 
 fn fault(expiry: Str, min_shelf_life: Days, batch: Code = "B1", delivery: Str? = none) -> Fault? {
-  recalls = Recalls.parse("product,batch\n{pack_gtin},BAD")
-  criteria = Criteria {
-    recalls,
-    today: date("2027-03-01"),
-    min_shelf_life,
-    delivery: delivery.map(text => date(text)),
-  }
-
-  criteria.fault_of(Label { id: pack_id("1"), batch, expiry: date(expiry) })
+  label = Label { id: pack_id("1"), batch, expiry: date(expiry) }
+  usual_criteria(min_shelf_life, delivery.map(text => date(text))).fault_of(label)
 }
 
 test "a pack is good through the day that it expires" {

@@ -1,5 +1,6 @@
 // What the tests of several modules share.
 import time
+import ./customers { Days }
 import ./fitness { Criteria }
 import ./label { Code, Id, Product }
 import ./recalls { Recalls }
@@ -55,11 +56,16 @@ fn case_cells(serial: Str) -> Text {
 
 pub fn stock_of(rows: [Text]) -> Stock { Stock.parse(stock_header + rows.join("")) }
 
-// The batch BAD is recalled, it's 2027-03-01, and the customer asks for 180 days.
+const bad_batches: Recalls = Recalls.parse("product,batch\n{pack_gtin},BAD\n{case_gtin},BAD")
+
+// The batch BAD is recalled, and it's 2027-03-01.
+pub fn usual_criteria(min_shelf_life: Days = 180, delivery: time.Date? = none) -> Criteria {
+  Criteria { recalls: bad_batches, today: date("2027-03-01"), min_shelf_life, delivery }
+}
+
 pub fn verdict_on_case(stock: Stock, serial: Code) -> Verdict {
   from stock
 
-  recalls = Recalls.parse("product,batch\n{pack_gtin},BAD\n{case_gtin},BAD")
   entry = stock.entry(case_id(serial)) else panic("not in stock")
-  judge(stock, entry.label, Criteria { recalls, today: date("2027-03-01"), min_shelf_life: 180 })
+  judge(stock, entry.label, usual_criteria())
 }

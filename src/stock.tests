@@ -1,6 +1,4 @@
-import ./helpers { case_gtin, case_id, case_row, date, pack_gtin, pack_id, pack_row, stock_header }
-
-fn stock_of(rows: [Text]) -> Stock { Stock.parse(stock_header + rows.join("")) }
+import ./helpers { case_gtin, case_id, case_row, date, pack_gtin, pack_id, pack_row, stock_of }
 
 test "a carton has all of its contents, whatever order the rows come in" {
   var rows: List<Text> = [

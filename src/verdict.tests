@@ -1,14 +1,12 @@
 import random
-import ./helpers { case_gtin, case_id, case_row, date, pack_gtin, pack_id, pack_row, stock_header }
+import ./helpers { case_id, case_row, date, pack_id, pack_row, stock_of, usual_criteria }
 import ./label { Code }
-import ./recalls { Recalls }
 
 // With these, a verdict is a plain value that's easy to compare.
 type Outcome = ship | hold(HoldReason) | open(List<Text>)
 
 const too_soon = "2027-08-27"
 
-// The batch BAD is recalled, it's 2027-03-01, and the customer asks for 180 days.
 fn outcome(
   rows: [Text],
   id: Id,
@@ -16,10 +14,12 @@ fn outcome(
   expiry: Str = "2029-12-31",
   delivery: time.Date? = none,
 ) -> Outcome {
-  stock = Stock.parse(stock_header + rows.join(""))
-  recalls = Recalls.parse("product,batch\n{pack_gtin},BAD\n{case_gtin},BAD")
-  criteria = Criteria { recalls, today: date("2027-03-01"), min_shelf_life: 180, delivery }
-  match judge(stock, Label { id, batch, expiry: date(expiry) }, criteria) {
+  stock = stock_of(rows)
+  match judge(
+    stock,
+    Label { id, batch, expiry: date(expiry) },
+    usual_criteria(delivery: delivery),
+  ) {
     :ship => :ship
     :hold(reason) => :hold(reason)
     :open(opening) => {
