@@ -1,21 +1,14 @@
 #!/usr/bin/env python3
-"""Replaces the built server's records while it answers, starting each time from sample/.
-
-PROGRAM is the server and PORT a free port. The files are written in the current folder.
-"""
-import contextlib
+"""Replaces the built server's records while it answers, starting each time from sample/."""
 import mmap
 import os
 import shutil
-import socket
-import subprocess
 import tempfile
 import threading
 import time
 from pathlib import Path
 
-ADDRESS = ("127.0.0.1", int(os.environ["PORT"]))
-END_ROW = "END OF FILE\n"
+from harness import END_ROW, Scanner, expect, replace_file, run_checks, serving
 
 SAMPLE = {file.name: file.read_text() for file in (Path(__file__).parent / "../sample").iterdir()}
 RESPELLED = {name: text.replace("AX204", "AX-204") for name, text in SAMPLE.items()}
@@ -44,71 +37,43 @@ def turn(link, target):
     os.replace("next", link)
 
 
-class Scanner(socket.socket):
-    def reply(self):
-        return self.recv(2000).decode()
-
-    def scan(self):
-        self.send(SCAN_C200)
-        return self.reply()
-
-
-@contextlib.contextmanager
-def serving(records):
-    command = [os.environ["PROGRAM"], "--listen", "%s:%d" % ADDRESS, "--records", records]
-    with subprocess.Popen(command, stdout=subprocess.PIPE, text=True) as server:
-        try:
-            expect(server.stdout.readline(), "listening on %s:%d\n" % ADDRESS)
-            with Scanner(socket.AF_INET, socket.SOCK_DGRAM) as scanner:
-                scanner.settimeout(60)
-                scanner.connect(ADDRESS)
-                yield scanner
-        finally:
-            server.kill()
-
-
-def expect(actual, *allowed):
-    assert actual in allowed, f"got {actual!r}, and not one of {allowed!r}"
-
-
 def check_files_renamed_in():
     def rename_in(export, *names):
         for name in names:
-            Path("draft").write_text(export[name])
-            os.replace("draft", f"renamed/{name}")
+            replace_file(f"renamed/{name}", export[name])
 
     write_folder("renamed", SAMPLE)
-    with serving("renamed") as scanner:
+    with serving("renamed"), Scanner() as scanner:
         for pause in [0.010, 0.002, 0.030] * 3:
             rename_in(SAMPLE, *SAMPLE)
-            expect(scanner.scan(), OPENS)
+            expect(scanner.ask(SCAN_C200), OPENS)
 
             rename_in(LATER, "customers.csv", "fields.csv")
             scanner.send(SCAN_C200)
             time.sleep(pause)
             rename_in(LATER, "stock.csv", "recalls.csv")
             expect(scanner.reply(), OPENS, NOT_IN_STOCK)
-            expect(scanner.scan(), NOT_IN_STOCK)
+            expect(scanner.ask(SCAN_C200), NOT_IN_STOCK)
 
 
 def check_link_turned_with_scans_waiting():
     write_folder("sample", SAMPLE)
     write_folder("respelled", RESPELLED)
     turn("current", "sample")
-    with serving("current") as scanner:
+    with serving("current"), Scanner() as scanner:
         for folder, opens in [("respelled", OPENS_RESPELLED), ("sample", OPENS)] * 20:
             for _ in range(100):
                 scanner.send(SCAN_C200)
             turn("current", folder)
             for _ in range(100):
                 expect(scanner.reply(), OPENS, OPENS_RESPELLED)
-            expect(scanner.scan(), opens)
+            expect(scanner.ask(SCAN_C200), opens)
 
 
 def check_old_folder_removed_after_the_turn():
     write_folder("0", SAMPLE)
     turn("current", "0")
-    with serving("current") as scanner:
+    with serving("current"), Scanner() as scanner:
         for number in range(1, 21):
             write_folder(str(number), RESPELLED if number % 2 else SAMPLE)
             for _ in range(100):
@@ -134,15 +99,15 @@ def check_link_that_never_rests():
     for records in ["nested/now", "nested"]:
         stop = threading.Event()
         turner = threading.Thread(target=turn_until, args=[stop])
-        with serving(records) as scanner:
+        with serving(records), Scanner() as scanner:
             turner.start()
             try:
                 for _ in range(8):
-                    expect(scanner.scan(), OPENS, OPENS_RESPELLED, UNAVAILABLE)
+                    expect(scanner.ask(SCAN_C200), OPENS, OPENS_RESPELLED, UNAVAILABLE)
             finally:
                 stop.set()
                 turner.join()
-            expect(scanner.scan(), OPENS)
+            expect(scanner.ask(SCAN_C200), OPENS)
 
 
 def check_two_large_exports():
@@ -153,53 +118,46 @@ def check_two_large_exports():
 
     write_folder("sample", SAMPLE)
     turn("current", "sample")
-    with serving("current") as scanner:
+    with serving("current"), Scanner() as scanner:
         turn("current", "large")
         scanner.send(SCAN_C200)
         time.sleep(0.5)
         turn("current", "large-later")
         expect(scanner.reply(), OPENS, NOT_IN_STOCK, UNAVAILABLE)
-        expect(scanner.scan(), NOT_IN_STOCK)
+        expect(scanner.ask(SCAN_C200), NOT_IN_STOCK)
 
 
 def check_a_million_recalls():
     rows = "".join(f"06118000000013,L{n},a,b\n" for n in range(1_000_000))
     recalls = f"product,batch,note,note\n{rows}06118000000013,AX204,a,b\n{END_ROW}"
     write_folder("many", {**SAMPLE, "recalls.csv": recalls})
-    with serving("many") as scanner:
+    with serving("many"), Scanner() as scanner:
         for _ in range(20):
-            expect(scanner.scan(), OPENS)
+            expect(scanner.ask(SCAN_C200), OPENS)
         write_folder("many", {"recalls.csv": recalls.replace("AX204,a", 'AX204,"\n"')})
-        expect(scanner.scan(), UNAVAILABLE)
+        expect(scanner.ask(SCAN_C200), UNAVAILABLE)
 
 
 def check_recall_written_through_a_map():
     # On a memory disk, such a write changes none of the file's times.
     with tempfile.TemporaryDirectory(dir="/dev/shm") as folder:
         write_folder(folder, {**SAMPLE, "recalls.csv": SAMPLE["recalls.csv"].replace("204", "999")})
-        with serving(folder) as scanner:
-            expect(scanner.scan(), "SHIP t\n")
+        with serving(folder), Scanner() as scanner:
+            expect(scanner.ask(SCAN_C200), "SHIP t\n")
             with open(f"{folder}/recalls.csv", "r+b") as file:
                 with mmap.mmap(file.fileno(), 0) as mapped:
                     at = mapped.find(b"AX999")
                     mapped[at:at + 5] = b"AX204"
                     mapped.flush()
-            expect(scanner.scan(), OPENS)
+            expect(scanner.ask(SCAN_C200), OPENS)
 
 
-def main():
-    for check in [
-        check_files_renamed_in,
-        check_link_turned_with_scans_waiting,
-        check_old_folder_removed_after_the_turn,
-        check_link_that_never_rests,
-        check_two_large_exports,
-        check_a_million_recalls,
-        check_recall_written_through_a_map,
-    ]:
-        began = time.monotonic()
-        check()
-        print(f"{check.__name__}: {time.monotonic() - began:.2f} s")
-
-
-main()
+run_checks(
+    check_files_renamed_in,
+    check_link_turned_with_scans_waiting,
+    check_old_folder_removed_after_the_turn,
+    check_link_that_never_rests,
+    check_two_large_exports,
+    check_a_million_recalls,
+    check_recall_written_through_a_map,
+)

@@ -1,28 +1,17 @@
 #!/usr/bin/env python3
-"""Runs the built server on a large warehouse, with real sockets and real files.
-
-PROGRAM is the server and PORT a free port. The files are written in the current folder.
-"""
+"""Runs the built server on a large warehouse, with real sockets and real files."""
 import os
 import random
-import socket
-import subprocess
-import time
 from concurrent.futures import ThreadPoolExecutor
 
-ADDRESS = ("127.0.0.1", int(os.environ["PORT"]))
+from harness import END_ROW, Scanner, expect, replace_file, run_checks, serving
+
 PACK, CASE = "06118000000013", "16118000000010"
 CASES, PACKS_PER_CASE, DEPTH = 10_000, 100, 100_000
-END_ROW = "END OF FILE\n"
 
 
-def replace_file(name, lines, modified=None):
-    with open("draft", "w") as draft:
-        draft.writelines(line + "\n" for line in lines)
-        draft.write(END_ROW)
-    if modified:
-        os.utime("draft", (modified, modified))
-    os.replace("draft", name)
+def write_rows(name, rows, modified=None):
+    replace_file(name, "".join(row + "\n" for row in rows) + END_ROW, modified)
 
 
 def stock_rows(bad_expiry="2069-12-31"):
@@ -46,30 +35,22 @@ def stock_rows(bad_expiry="2069-12-31"):
     yield f"{CASE},d0,B1,2069-12-31,1,,"
 
 
-def new_scanner():
-    scanner = socket.socket(socket.AF_INET, socket.SOCK_DGRAM)
-    scanner.settimeout(30)
-    scanner.connect(ADDRESS)
-    return scanner
-
-
 def request(tag, serial, order="1"):
     return f"SCAN {tag} {order} ]d201{CASE}1769123110B1\x1d21{serial}".encode()
 
 
 def scan(serial, tag=1, order="1"):
-    with new_scanner() as scanner:
-        scanner.send(request(tag, serial, order))
-        return scanner.recv(2000).decode().splitlines()
+    with Scanner() as scanner:
+        return scanner.ask(request(tag, serial, order)).splitlines()
 
 
 def list_pages(serial, count, order="1"):
     """Returns the counts of packs and of steps, and the steps on the first `count` pages."""
     place, steps, counts = "start", [], set()
-    with new_scanner() as scanner:
+    with Scanner() as scanner:
         for _ in range(count):
-            scanner.send(f"LIST 1 {order} {place} 01{CASE}1769123110B1\x1d21{serial}".encode())
-            header, *lines = scanner.recv(2000).decode().splitlines()
+            asked = f"LIST 1 {order} {place} 01{CASE}1769123110B1\x1d21{serial}"
+            header, *lines = scanner.ask(asked.encode()).splitlines()
             word, tag, *numbers, first, listed, place = header.split()
             expect([word, tag, first, listed], ["PAGE", "1", str(len(steps) + 1), "8"])
             counts.add(tuple(map(int, numbers)))
@@ -78,18 +59,14 @@ def list_pages(serial, count, order="1"):
     return counts.pop(), steps
 
 
-def expect(actual, expected):
-    assert actual == expected, f"got {actual!r}, and not {expected!r}"
-
-
 def check_largest_cartons():
     expect(scan("d0"), ["OPEN 1 1 1", f"recalled {PACK} bottom BAD 2069-12-31 {CASE} d{DEPTH}"])
     first_ten = [f"recalled {PACK} w{n}-0 BAD 2069-12-31 {CASE} w{n}" for n in range(10)]
     expect(scan("wide"), [f"OPEN 1 {CASES} 10"] + first_ten)
 
-    replace_file("recalls.csv", ["product,batch", f"{PACK},"])
+    write_rows("recalls.csv", ["product,batch", f"{PACK},"])
     expect(scan("wide")[0], f"OPEN 1 {CASES * PACKS_PER_CASE} 10")
-    replace_file("recalls.csv", ["product,batch", f"{PACK},BAD"])
+    write_rows("recalls.csv", ["product,batch", f"{PACK},BAD"])
 
 
 def check_longest_lists():
@@ -107,19 +84,19 @@ def check_longest_lists():
     expect(list_pages("wide", 3), ((CASES, 0, 0, 1 + 2 * CASES), steps[:24]))
 
     # Now all but one pack in each case has a step of its own.
-    replace_file("recalls.csv", ["product,batch", f"{PACK},B1"])
+    write_rows("recalls.csv", ["product,batch", f"{PACK},B1"])
     each = PACKS_PER_CASE - 1
     packs = sorted(f"w0-{n}" for n in range(1, PACKS_PER_CASE))
     steps = [opening(CASES * each, "wide"), opening(each, "w0", "wide")]
     steps += [f"recalled 1 {PACK} {pack} B1 2069-12-31 {CASE} w0" for pack in packs]
     expect(list_pages("wide", 3), ((CASES * each, 0, 0, 1 + CASES * PACKS_PER_CASE), steps[:24]))
-    replace_file("recalls.csv", ["product,batch", f"{PACK},BAD"])
+    write_rows("recalls.csv", ["product,batch", f"{PACK},BAD"])
 
 
 def check_delivery_dates():
     # Each pack of the batch BAD runs out a day sooner than the rest, and isn't recalled.
-    replace_file("stock.csv", stock_rows(bad_expiry="2069-12-30"))
-    replace_file("recalls.csv", ["product,batch"])
+    write_rows("stock.csv", stock_rows(bad_expiry="2069-12-30"))
+    write_rows("recalls.csv", ["product,batch"])
 
     # These are 180 days before 2069-12-30 and 2069-12-31.
     in_time, too_late = "1@2069-07-03", "1@2069-07-04"
@@ -143,18 +120,17 @@ def check_many_packers():
 
 def check_damaged_barcodes():
     rng = random.Random(1)
-    with new_scanner() as scanner:
+    with Scanner() as scanner:
         for _ in range(5000):
             damaged = bytearray(request(1, "sound"))
             # Everything after "SCAN 1 1 ]d2" matters.
             damaged[rng.randrange(12, len(damaged))] ^= rng.randrange(1, 256)
-            scanner.send(damaged)
-            expect(scanner.recv(2000)[:7], b"HOLD 1 ")
+            expect(scanner.ask(damaged)[:7], "HOLD 1 ")
 
 
 def check_recalls_of_one_size_and_time():
     def recall(batch):
-        replace_file("recalls.csv", ["product,batch", f"{PACK},{batch}"], modified=1_000_000_000)
+        write_rows("recalls.csv", ["product,batch", f"{PACK},{batch}"], modified=1_000_000_000)
 
     recall("NONE")
     expect(scan("sound"), ["SHIP 1"])
@@ -182,7 +158,7 @@ def check_half_written_recalls():
 
 def check_half_written_recalls_behind_a_link():
     for target in ["today.csv", os.path.abspath("today.csv")]:
-        replace_file("today.csv", ["product,batch"])
+        write_rows("today.csv", ["product,batch"])
         os.remove("recalls.csv")
         os.symlink(target, "recalls.csv")
         expect(scan("sound"), ["SHIP 1"])
@@ -190,7 +166,7 @@ def check_half_written_recalls_behind_a_link():
 
 
 def check_stop_with_scans_waiting(server):
-    with new_scanner() as scanner:
+    with Scanner() as scanner:
         for tag in range(1000):
             scanner.send(request(tag, "wide"))
         server.terminate()
@@ -198,34 +174,26 @@ def check_stop_with_scans_waiting(server):
 
 
 def main():
-    replace_file("fields.csv", [
+    write_rows("fields.csv", [
         "identifier,meaning,min_length,max_length",
         "01,product,14,14", "10,batch,1,20", "17,expiry,6,6", "21,serial,1,20",
     ])
-    replace_file("customers.csv", ["customer,min_shelf_life_days", "1,180"])
-    replace_file("recalls.csv", ["product,batch", f"{PACK},BAD"])
-    replace_file("stock.csv", stock_rows())
+    write_rows("customers.csv", ["customer,min_shelf_life_days", "1,180"])
+    write_rows("recalls.csv", ["product,batch", f"{PACK},BAD"])
+    write_rows("stock.csv", stock_rows())
 
-    command = [os.environ["PROGRAM"], "--listen", "%s:%d" % ADDRESS, "--records", "."]
-    with subprocess.Popen(command, stdout=subprocess.PIPE, text=True) as server:
-        try:
-            expect(server.stdout.readline(), "listening on %s:%d\n" % ADDRESS)
-            for check in [
-                check_largest_cartons,
-                check_longest_lists,
-                check_delivery_dates,
-                check_many_packers,
-                check_damaged_barcodes,
-                check_recalls_of_one_size_and_time,
-                check_half_written_recalls,
-                check_half_written_recalls_behind_a_link,
-            ]:
-                began = time.monotonic()
-                check()
-                print(f"{check.__name__}: {time.monotonic() - began:.2f} s")
-            check_stop_with_scans_waiting(server)
-        finally:
-            server.kill()
+    with serving(".") as server:
+        run_checks(
+            check_largest_cartons,
+            check_longest_lists,
+            check_delivery_dates,
+            check_many_packers,
+            check_damaged_barcodes,
+            check_recalls_of_one_size_and_time,
+            check_half_written_recalls,
+            check_half_written_recalls_behind_a_link,
+        )
+        check_stop_with_scans_waiting(server)
 
 
 main()
