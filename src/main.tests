@@ -2,74 +2,35 @@
 import net { fake_sender }
 import tasks
 import server/scenarios {
-  checkpoint, main_host, move_clock, read_file, remove_file, run_command, send_sigterm, start,
-  udp_connect_to, write_bytes, write_file,
+  checkpoint, main_host, move_clock, remove_file, run_command, send_sigterm, start, udp_connect_to,
+  write_file,
 }
 import ./helpers { case_gtin, case_row, fields_csv, pack_gtin, pack_row, stock_header }
+import ./scenes/support/depot {
+  case_barcode, customers_csv, depot_files, recalls_csv, scan_sound_case,
+}
+import ./scenes/support/sample {
+  c100, c200, c200_opens, c200_page, expect_unusable, sample_files, scan_c200,
+}
+import ./scenes/support/steps {
+  add_rows, change_stock, contents_of, end_line, list, next_place, send, set_recalls, with_end_row,
+  write_rows,
+}
 
 with scenarios
 
-const customers_csv = "customer,min_shelf_life_days\n1001,0\n1002,180\n"
-const recalls_csv = "product,batch\n{pack_gtin},BAD\n"
-
-// A scenario begins on 2027-03-01, just after 09:00 UTC.
-fn stock_csv() -> Text {
-  rows: List<Text> = [
-    case_row("sound", 1),
-    pack_row("p1", inside: "sound"),
-    case_row("mixed", 2),
-    pack_row("p2", inside: "mixed", expiry: "2027-04-30"),
-    case_row("inner", 2, inside: "mixed"),
-    pack_row("p3", inside: "inner"),
-    pack_row("p4", inside: "inner", batch: "BAD"),
-    case_row("summer", 1),
-    pack_row("p5", inside: "summer", expiry: "2027-06-30"),
-    case_row("unlisted", 24),
-  ]
-  stock_header + rows.join("")
-}
-
 const usual_options: List<Str> = ["--listen", "127.0.0.1:8090", "--records", "records"]
 
-const end_line = "END OF FILE\n"
-
-fn with_end_row(rows: Str) -> Text { "{rows.trim_end()}\n{end_line}" }
-
-const fields_file = with_end_row(fields_csv)
-const customers_file = with_end_row(customers_csv)
-const recalls_file = with_end_row(recalls_csv)
-const stock_file = with_end_row(stock_csv())
-
-const record_files: List<(Str, [u8])> = [
-  ("records/fields.csv", fields_file),
-  ("records/customers.csv", customers_file),
-  ("records/recalls.csv", recalls_file),
-  ("records/stock.csv", stock_file),
-]
-
-// Writes a whole file: `rows`, and then the end row.
-fn write_rows(path: Str, rows: Str) { write_file(path, with_end_row(rows)) }
-
-fn with_row_added(file: Str, row: Str) -> Text { file.replace(end_line, "{row}\n{end_line}") }
-
-fn with_server(options: [Str] = [], scenario: fn()) {
-  scenarios.run(main, settings: usual_options + options, files: record_files, () => {
+// Runs `scenario` against a server that starts with `files` in the folder records/.
+pub fn with_server(files: [(Str, [u8])], options: [Str] = [], scenario: fn()) {
+  scenarios.run(main, settings: usual_options + options, files: files, () => {
     udp_connect_to("scanner", 8090)
     scenario()
   })
 }
 
-fn case_barcode(serial: Str, batch: Str = "B1", expiry: Str = "291231") -> Text {
-  "]d201{case_gtin}17{expiry}10{batch}\u{1d}21{serial}"
-}
-
-// Returns the reply, or nothing if none arrives within a second.
-fn send(datagram: Str, scanner: Str = "scanner") -> Text {
-  write_bytes(scanner, datagram, 1s).bytes().utf8_lossy()
-}
-
 test "a sound case ships" {
-  with_server(() => {
+  with_server(depot_files, () => {
     expect send("SCAN 1 1002 {case_barcode("sound")}") == "SHIP 1\n"
     expect send("SCAN 2 1002 {case_barcode("sound", expiry: "291200")}\r\n") == "SHIP 2\n"
   })
@@ -78,7 +39,7 @@ test "a sound case ships" {
 test "which packs have to come out depends on the customer" {
   short_dated = "short-dated {pack_gtin} p2 B1 2027-04-30 {case_gtin} mixed\n"
   recalled = "recalled {pack_gtin} p4 BAD 2029-12-31 {case_gtin} inner\n"
-  with_server(() => {
+  with_server(depot_files, () => {
     expect send("SCAN 1 1001 {case_barcode("mixed")}") == "OPEN 1 1 1\n{recalled}"
     expect send("SCAN 2 1002 {case_barcode("mixed")}") == "OPEN 2 2 2\n{recalled}{short_dated}"
   })
@@ -93,14 +54,14 @@ test "a customer may ask for any shelf life, and gets a case that has exactly th
     (1037, "HOLD 1 short-dated\n"),
     (Int.max_value(), "HOLD 1 short-dated\n"),
   )
-  with_server(() => {
+  with_server(depot_files, () => {
     write_rows("records/customers.csv", "{customers_csv}7,{days}\n")
     expect send("SCAN 1 7 {case_barcode("sound")}") == reply
   })
 }
 
 test "a delivery date that has passed clears nothing that today wouldn't" {
-  with_server(() => {
+  with_server(depot_files, () => {
     scan = "SCAN 1 1002@2026-03-01 {case_barcode("summer")}"
     expect send(scan).starts_with("OPEN 1 1 1\nshort-dated ")
     move_clock(24h * 123)
@@ -111,13 +72,13 @@ test "a delivery date that has passed clears nothing that today wouldn't" {
 
 test "a barcode's century goes by today, and not by the delivery date" {
   (delivery, reply) = each(("1950-01-01", "SHIP 1\n"), ("2129-01-01", "HOLD 1 short-dated\n"))
-  with_server(() => {
+  with_server(depot_files, () => {
     expect send("SCAN 1 1001@{delivery} {case_barcode("sound")}") == reply
   })
 }
 
 test "a LIST gets the steps, or else the reply that a scan would get, whatever its place" {
-  with_server(() => {
+  with_server(depot_files, () => {
     expect send("LIST 1 1001 start {case_barcode("mixed")}").lines() == [
       "PAGE 1 1 0 0 3 1 3 end",
       "open 1 {case_gtin} mixed B1 2029-12-31 - -",
@@ -133,7 +94,7 @@ test "a LIST gets the steps, or else the reply that a scan would get, whatever i
 }
 
 test "a hold gives its reason" {
-  with_server(() => {
+  with_server(depot_files, () => {
     expect send("SCAN 1 1001") == "HOLD 1 bad-request\n"
     expect send("SCAN 1 9999 {case_barcode("sound")}") == "HOLD 1 unknown-customer\n"
     cases: List<(Text, Text)> = [
@@ -166,7 +127,7 @@ test "the date is Morocco's, which was an hour ahead of UTC in the summer of 202
 }
 
 test "a pack expires at midnight while the server runs" {
-  with_server(() => {
+  with_server(depot_files, () => {
     move_clock(moment("2027-06-30T23:59:00Z") - Moment.from_ms(checkpoint().at))
     expect send("SCAN 1 1001 {case_barcode("summer")}") == "SHIP 1\n"
     move_clock(2m)
@@ -176,7 +137,7 @@ test "a pack expires at midnight while the server runs" {
 }
 
 test "packers who scan at once each get their own answer" {
-  with_server(() => {
+  with_server(depot_files, () => {
     for packer in 0..4 { udp_connect_to("packer-{packer}", 8090) }
 
     replies = simulate(only: [], () => tasks.map_index(4, packer => {
@@ -190,7 +151,7 @@ test "packers who scan at once each get their own answer" {
 
 test "packers who scan one carton at once are each answered for their own delivery date" {
   orders = ["1001@2030-01-01", "1001", "1001@2029-12-31", "1001@9999-12-31"]
-  with_server(() => {
+  with_server(depot_files, () => {
     for packer in 0..4 { udp_connect_to("packer-{packer}", 8090) }
 
     replies = simulate(only: [], () => tasks.map_index(4, packer => {
@@ -200,10 +161,6 @@ test "packers who scan one carton at once are each answered for their own delive
     expect replies == ["HOLD 0 short-dated\n", "SHIP 1\n", "SHIP 2\n", "HOLD 3 short-dated\n"]
   })
 }
-
-fn next_place(page: Str) -> Text { page.lines()[0].words().last() else panic("no header") }
-
-fn scan_sound_case() -> Text { send("SCAN 1 1001 {case_barcode("sound")}") }
 
 const unavailable = "HOLD 1 records-unavailable\n"
 
@@ -216,7 +173,7 @@ test "packers who page at once each get their own list, and midnight can restart
     }
   }
 
-  with_server(() => {
+  with_server(depot_files, () => {
     write_rows("records/stock.csv", rows)
     for packer in 0..4 { udp_connect_to("packer-{packer}", 8090) }
 
@@ -238,19 +195,19 @@ test "packers who page at once each get their own list, and midnight can restart
 }
 
 test "a recall counts from the next scan, and so does lifting it" {
-  with_server(() => {
+  with_server(depot_files, () => {
     expect scan_sound_case() == "SHIP 1\n"
-    write_rows("records/recalls.csv", "product,batch\n{pack_gtin},B1\n")
+    set_recalls("{pack_gtin},B1")
     expect scan_sound_case().starts_with("OPEN 1 1 1\nrecalled ")
 
     // This version is the same size as the last.
-    write_rows("records/recalls.csv", "product,batch\n{pack_gtin},B2\n")
+    set_recalls("{pack_gtin},B2")
     expect scan_sound_case() == "SHIP 1\n"
   })
 }
 
 test "a change to a customer's shelf life, or to the field table, counts from the next scan" {
-  with_server(() => {
+  with_server(depot_files, () => {
     write_rows("records/customers.csv", customers_csv.replace("1001,0", "1001,2000"))
     expect scan_sound_case() == "HOLD 1 short-dated\n"
     write_rows("records/fields.csv", fields_csv.replace("21,serial", "22,serial"))
@@ -259,13 +216,11 @@ test "a change to a customer's shelf life, or to the field table, counts from th
 }
 
 test "an opened case ships once the record shows that its bad pack is out" {
-  with_server(() => {
+  with_server(depot_files, () => {
     scan = "SCAN 1 1001 {case_barcode("mixed")}"
     expect send(scan).starts_with("OPEN 1 1 1\n")
-    corrected = stock_csv()
-      .replace(pack_row("p4", inside: "inner", batch: "BAD"), pack_row("p4", batch: "BAD"))
-      .replace(case_row("inner", 2, inside: "mixed"), case_row("inner", 1, inside: "mixed"))
-    write_rows("records/stock.csv", corrected)
+    change_stock(pack_row("p4", inside: "inner", batch: "BAD"), pack_row("p4", batch: "BAD"))
+    change_stock(case_row("inner", 2, inside: "mixed"), case_row("inner", 1, inside: "mixed"))
     expect send(scan) == "SHIP 1\n"
   })
 }
@@ -273,14 +228,14 @@ test "an opened case ships once the record shows that its bad pack is out" {
 test "nothing ships while a file is missing or damaged, and the log says so once" {
   path = "records/{each("fields", "customers", "recalls", "stock")}.csv"
   damage = each("missing", "empty", "not UTF-8", "a bad row")
-  with_server(() => {
-    good = read_file(path) else panic("the server started with it")
+  with_server(depot_files, () => {
+    good = contents_of(path)
     since = checkpoint()
     match damage {
       "missing" => remove_file(path)
       "empty" => write_file(path, "")
       "not UTF-8" => write_file(path, concat([good, [0xff]]))
-      else => write_file(path, with_row_added(good, "?"))
+      else => add_rows(path, "?")
     }
 
     for _ in 0..3 { expect scan_sound_case() == unavailable }
@@ -303,25 +258,23 @@ test "a row that contradicts another stops every scan, and the log names it" {
     ),
     ("stock", case_row("ring", 1, inside: "ring")[..], "{case_gtin} ring is inside itself"),
   )
-  with_server(() => {
-    path = "records/{name}.csv"
-    good = read_file(path) else panic("the server started with it")
+  with_server(depot_files, () => {
     since = checkpoint()
-    write_file(path, with_row_added(good, row))
+    add_rows("records/{name}.csv", row)
     expect scan_sound_case() == unavailable
     expect since.log_lines().any(line => line.contains(problem))
   })
 }
 
 test "a list of recalls that's cut short doesn't clear a recalled pack" {
-  with_server(() => {
+  with_server(depot_files, () => {
     write_file("records/recalls.csv", each("product,batch\n", "product,batch\n{pack_gtin},BA"))
     expect send("SCAN 1 1001 {case_barcode("mixed")}") == unavailable
   })
 }
 
 test "a shelf life that's cut short doesn't clear a short-dated pack" {
-  with_server(() => {
+  with_server(depot_files, () => {
     write_file("records/customers.csv", "customer,min_shelf_life_days\n1002,18")
     expect send("SCAN 1 1002 {case_barcode("summer")}") == unavailable
   })
@@ -359,7 +312,7 @@ test "wherever a file is cut short, a scan gets the whole file's answer, or is h
 
   // The answer depends on the last row of each file.
   scan = "SCAN 1 1002 {case_barcode("mixed")}\u{1d}240{"X".repeat(30)}"
-  with_server(() => {
+  with_server(depot_files, () => {
     whole_answer = send(scan)
     expect whole_answer.starts_with("OPEN 1 2 2\n")
     for size in 0..whole.size {
@@ -374,11 +327,11 @@ test "wherever a file is cut short, a scan gets the whole file's answer, or is h
 }
 
 test "a file that changes while it's being read isn't used" {
-  with_server(() => {
-    write_rows("records/recalls.csv", "product,batch\n")
+  with_server(depot_files, () => {
+    set_recalls("")
     (reply, _) = tasks.all(scan_sound_case, () => {
       _ = tasks.sleep(10ms)
-      write_rows("records/recalls.csv", "product,batch\n{pack_gtin},B1\n")
+      set_recalls("{pack_gtin},B1")
     })
 
     expect reply == unavailable
@@ -388,11 +341,11 @@ test "a file that changes while it's being read isn't used" {
 
 test "a recall that's made while another file loads counts for the scan that's waiting" {
   path = "records/{each("stock", "fields", "customers")}.csv"
-  with_server(() => {
-    write_file(path, read_file(path) else panic("the server started with it"))
+  with_server(depot_files, () => {
+    write_file(path, contents_of(path))
     (reply, _) = tasks.all(scan_sound_case, () => {
       _ = tasks.sleep(10ms)
-      write_rows("records/recalls.csv", "product,batch\n{pack_gtin},B1\n")
+      set_recalls("{pack_gtin},B1")
     })
 
     expect reply.starts_with("OPEN 1 1 1\nrecalled ")
@@ -400,15 +353,15 @@ test "a recall that's made while another file loads counts for the scan that's w
 }
 
 test "whatever the disk or the network does, a newly recalled pack doesn't ship" {
-  with_server(() => {
-    write_rows("records/recalls.csv", "product,batch\n{pack_gtin},B1\n")
+  with_server(depot_files, () => {
+    set_recalls("{pack_gtin},B1")
     replies = simulate(() => [scan_sound_case(), scan_sound_case()])
     expect not replies.any(reply => reply.contains("SHIP"))
   })
 }
 
 test "a datagram that isn't a request, or is too long, gets no reply" {
-  with_server(() => {
+  with_server(depot_files, () => {
     expect send("HOLD 1 bad-request\n") == ""
     expect send("SCAN 2 9999 ".pad_end(4097, '0')) == ""
     expect send("SCAN 3 9999 ".pad_end(4096, '0')) == "HOLD 3 unknown-customer\n"
@@ -417,7 +370,7 @@ test "a datagram that isn't a request, or is too long, gets no reply" {
 
 test "only a sender in one of the scanners' networks is answered" {
   (networks, reply) = each(("10.20.0.0/24", ""), ("10.20.0.0/24,127.0.0.1/32", "SHIP 1\n"))
-  with_server(["--scanners", networks], () => {
+  with_server(depot_files, ["--scanners", networks], () => {
     expect scan_sound_case() == reply
     expect send("LIST 1 1001 start {case_barcode("sound")}") == reply
   })
@@ -455,7 +408,7 @@ fn expect_by_default(address: Str, reply: Str) {
   scenarios.run(
     () => with Udp = Disguise { seeming } { main() },
     settings: usual_options,
-    files: record_files,
+    files: depot_files,
     () => {
       udp_connect_to("scanner", 8090)
       expect scan_sound_case() == reply
@@ -517,7 +470,7 @@ test "the server doesn't start with a mistyped network" {
 
 test "the server doesn't start with no network to answer" {
   networks = each("", ",", " ")
-  scenarios.run(main, autostart: false, files: record_files, () => {
+  scenarios.run(main, autostart: false, files: depot_files, () => {
     result = run_command("--listen 127.0.0.1:8090 --records records --scanners '{networks}'")
     expect result.exit_code == 2 and result.stderr.contains("--scanners")
   })
@@ -531,7 +484,7 @@ test "the server doesn't start without its records" {
 }
 
 test "SIGTERM stops the server at once" {
-  with_server(() => {
+  with_server(depot_files, () => {
     since = checkpoint()
     send_sigterm()
     expect since.exit_codes() == [0] and checkpoint().at - since.at < 1000
@@ -540,42 +493,10 @@ test "SIGTERM stops the server at once" {
 
 // ## On a copy of sample/
 
-const sample_fields: [u8] = embed "../sample/fields.csv"
-const sample_customers: [u8] = embed "../sample/customers.csv"
-const sample_recalls: [u8] = embed "../sample/recalls.csv"
-const sample_stock: [u8] = embed "../sample/stock.csv"
-
-const sample_files: List<(Str, [u8])> = [
-  ("records/fields.csv", sample_fields),
-  ("records/customers.csv", sample_customers),
-  ("records/recalls.csv", sample_recalls),
-  ("records/stock.csv", sample_stock),
-]
-
-fn with_sample(scenario: fn()) {
-  scenarios.run(main, settings: usual_options, files: sample_files, () => {
-    udp_connect_to("scanner", 8090)
-    scenario()
-  })
-}
-
-const c200 = "01261180000000171739063010MIX9\u{1d}21C200"
-
-fn scan_c200() -> Text { send("SCAN t 1002 {c200}") }
-
-const c200_opens = "OPEN t 1 1\nrecalled 06118000000013 P5 AX204 2039-08-31 16118000000010 C201\n"
-
-fn expect_unusable(path: Str, file: Str, problem: Str) {
-  since = checkpoint()
-  write_file(path, file)
-  expect scan_c200() == "HOLD t records-unavailable\n"
-  expect since.log_lines().any(line => line.contains("can't use {path}") and line.contains(problem))
-}
-
 test "the sample works, and so does a spreadsheet's end row" {
-  with_sample(() => {
+  with_server(sample_files, () => {
     expect scan_c200() == c200_opens
-    good = read_file("records/recalls.csv") else panic("the server started with it")
+    good = contents_of("records/recalls.csv")
     for ending in ["END OF FILE,,", "END OF FILE,,\r\n\r\n"] {
       write_file("records/recalls.csv", good.replace(end_line, ending))
       expect scan_c200() == c200_opens
@@ -585,7 +506,7 @@ test "the sample works, and so does a spreadsheet's end row" {
 
 test "no beginning of a list of recalls is used" {
   whole = "product,batch\n6118000000013,AX204\nEND OF FILE"
-  with_sample(() => {
+  with_server(sample_files, () => {
     for size in 0..whole.size {
       write_file("records/recalls.csv", whole[..size])
       expect scan_c200() == "HOLD t records-unavailable\n"
@@ -598,7 +519,7 @@ test "no beginning of a list of recalls is used" {
 
 test "a list may have no recalls, and one that's added below its end row isn't lost" {
   (path, row) = ("records/recalls.csv", "6118000000013,AX204\n")
-  with_sample(() => {
+  with_server(sample_files, () => {
     write_file(path, "product,batch\n{end_line}")
     expect scan_c200() == "SHIP t\n"
     expect_unusable(path, "product,batch\n{end_line}{row}", "a row after END OF FILE")
@@ -608,10 +529,10 @@ test "a list may have no recalls, and one that's added below its end row isn't l
 }
 
 test "a file with no end row, or a row after it, holds every scan and stops a server starting" {
-  with_sample(() => {
+  with_server(sample_files, () => {
     for name in ["customers", "stock", "fields", "recalls"] {
       path = "records/{name}.csv"
-      good = read_file(path) else panic("the server started with it")
+      good = contents_of(path)
       faults: List<(Text, Text)> = [
         (good.trim_suffix(end_line), "no END OF FILE row"),
         (good + end_line, "a row after END OF FILE"),
@@ -630,9 +551,9 @@ test "a file with no end row, or a row after it, holds every scan and stops a se
 
 test "a recall whose batch is a list, a pattern or NULL holds every scan, and the log says why" {
   advice = "one batch to a row, or none for the whole product, on line 2"
-  with_sample(() => {
+  with_server(sample_files, () => {
     for batch in [`"AX117,AX204"`, "AX117;AX204", "AX*", "*", "NULL", "null"] {
-      write_rows("records/recalls.csv", "product,batch\n6118000000013,NULL1")
+      set_recalls("6118000000013,NULL1")
       expect scan_c200() == "SHIP t\n"
 
       file = with_end_row("product,batch\n6118000000013,{batch}")
@@ -642,8 +563,7 @@ test "a recall whose batch is a list, a pattern or NULL holds every scan, and th
 }
 
 fn add_loose_pack(serial: Str, batch: Str) {
-  stock = read_file("records/stock.csv") else panic("the server started with it")
-  write_file("records/stock.csv", with_row_added(stock, pack_row(serial, "", batch, "2039-06-30")))
+  add_rows("records/stock.csv", pack_row(serial, "", batch, "2039-06-30"))
 }
 
 fn scan_pack(serial: Str, batch: Str) -> Text {
@@ -651,21 +571,21 @@ fn scan_pack(serial: Str, batch: Str) -> Text {
 }
 
 test "a batch that a recall can't name may be in stock, and is stopped with its whole product" {
-  with_sample(() => {
+  with_server(sample_files, () => {
     add_loose_pack("P7", "A;1")
-    write_rows("records/recalls.csv", "product,batch")
+    set_recalls("")
     expect scan_pack("P7", "A;1") == "SHIP t\n"
-    write_rows("records/recalls.csv", "product,batch\n{pack_gtin},")
+    set_recalls("{pack_gtin},")
     expect scan_pack("P7", "A;1") == "HOLD t recalled\n"
   })
 }
 
 test "leading zeros don't matter to a recall, but do to a barcode" {
   (held, ships) = ("HOLD t recalled\n", "SHIP t\n")
-  with_sample(() => {
+  with_server(sample_files, () => {
     add_loose_pack("P6", "0042")
     for (batch, reply) in [("42", held), ("00042", held), ("420", ships), ("0", ships)] {
-      write_rows("records/recalls.csv", "product,batch\n{pack_gtin},{batch}")
+      set_recalls("{pack_gtin},{batch}")
       expect scan_pack("P6", "0042") == reply
       expect scan_pack("P6", "42") == "HOLD t wrong-batch\n"
     }
@@ -673,43 +593,22 @@ test "leading zeros don't matter to a recall, but do to a barcode" {
 }
 
 test "a pack to remove is shown with the stock record's batch" {
-  with_sample(() => {
-    stock = read_file("records/stock.csv") else panic("the server started with it")
-    write_file("records/stock.csv", stock.replace("AX204", "00ax204"))
+  with_server(sample_files, () => {
+    change_stock("AX204", "00ax204")
     expect scan_c200() == c200_opens.replace("AX204", "00ax204")
   })
 }
 
 // ## The unpacking list, on a copy of sample/
 
-const c100 = "01161180000000101739063010AX117\u{1d}21C100"
 const l1 = "01261180000000171739063010MIX9\u{1d}21L1"
 
-fn list(barcode: Str, place: Str = "start", order: Str = "1002") -> List<Text> {
-  send("LIST t {order} {place} {barcode}").lines().map(line => "{line}")
-}
-
-fn recall(rows: Str) { write_rows("records/recalls.csv", "product,batch\n{rows}") }
-
-fn change_stock(from: Str, to: Str) {
-  stock = read_file("records/stock.csv") else panic("the server started with it")
-  expect stock.count(from) == 1
-  write_file("records/stock.csv", stock.replace(from, to))
-}
-
 fn reverse_stock() {
-  lines = (read_file("records/stock.csv") else panic("the server started with it")).lines()
+  lines = contents_of("records/stock.csv").lines()
   write_rows("records/stock.csv", stock_header + lines[1..lines.size - 1].reversed().join("\n"))
 }
 
 const ax204 = "{pack_gtin},AX204\n"
-
-const c200_page: List<Text> = [
-  "PAGE t 1 0 0 3 1 3 end",
-  "open 1 26118000000017 C200 MIX9 2039-06-30 - -",
-  "open 1 16118000000010 C201 MIX9 2039-06-30 26118000000017 C200",
-  "recalled 1 06118000000013 P5 AX204 2039-08-31 16118000000010 C201",
-]
 
 fn list_the_sample() {
   expect list(c100) == ["SHIP t"]
@@ -718,7 +617,7 @@ fn list_the_sample() {
 }
 
 fn list_cases_that_are_all_recalled() {
-  recall("{ax204}{pack_gtin},AX117")
+  set_recalls("{ax204}{pack_gtin},AX117")
   expect send("SCAN t 1002 {c100}").starts_with("OPEN t 2 2\n")
   expect list(c100)
     == ["PAGE t 2 0 0 1 1 1 end", "recalled 2 16118000000010 C100 AX117 2039-06-30 - -"]
@@ -738,7 +637,7 @@ const expired_c200_page: List<Text> = [
 ]
 
 fn list_an_expired_case_with_a_recalled_pack() {
-  recall(ax204)
+  set_recalls(ax204)
   change_stock("C201,MIX9,2039-06-30", "C201,MIX9,2020-01-31")
   expect scan_c200().lines() == [
     "OPEN t 2 2",
@@ -802,7 +701,7 @@ fn keep_a_place_while_the_steps_are_the_same(place: Str) {
   expect_second_page(place)
   reverse_stock()
   expect_second_page(place)
-  recall("{ax204}06118000000020,KD31")
+  set_recalls("{ax204}06118000000020,KD31")
   expect_second_page(place)
   send_sigterm()
   start([])
@@ -817,7 +716,7 @@ fn lose_a_place_when_an_earlier_step_differs(place: Str) {
 
   write_file("records/recalls.csv", "product,batch\n{ax204}")
   expect list(l1, place) == ["HOLD t records-unavailable"]
-  recall("")
+  set_recalls("")
   expect list(l1, place, order: "1001") == ["SHIP t"]
 }
 
@@ -851,7 +750,7 @@ fn list_packs_that_run_out_before_the_delivery() {
 }
 
 fn keep_a_place_for_any_date_with_the_same_steps() {
-  recall(ax204)
+  set_recalls(ax204)
   header = list(l1, order: "1001@2027-04-01")[0]
   place = next_place(header)
   expect header == "PAGE t 60 0 48 16 1 8 {place}"
@@ -901,10 +800,9 @@ fn rename_in(name: Str, file: [u8]) {
 // Returns the reply to `request`, which is sent halfway through an export that has no C200 and no
 // recalls.
 fn send_during_the_later_export(request: Str, pause: Duration) -> Text {
-  stock = sample_stock.utf8_lossy().lines().filter(row => not row.contains("C20")).join("\n")
   put_sample_back()
-  rename_in("customers", sample_customers)
-  rename_in("fields", sample_fields)
+  stock = contents_of("records/stock.csv").lines().filter(row => not row.contains("C20")).join("\n")
+  for name in ["customers", "fields"] { rename_in(name, contents_of("records/{name}.csv")) }
   (reply, _) = tasks.all(
     () => send(request),
     () => {
@@ -967,7 +865,7 @@ fn hold_a_list_with_a_recall_in_its_header() {
 // Each row has the header's `names` for its new cells too.
 fn add_columns(file: Str, names: Str) {
   path = "records/{file}.csv"
-  lines = (read_file(path) else panic("the server started with it")).lines()
+  lines = contents_of(path).lines()
   write_rows(path, lines[..lines.size - 1].map(line => "{line},{names}").join("\n"))
 }
 
@@ -985,7 +883,7 @@ fn ignore_columns_that_share_a_name() {
 }
 
 test "a packer lists cartons while the records change, on one server" {
-  with_sample(() => {
+  with_server(sample_files, () => {
     list_the_sample()
     list_cases_that_are_all_recalled()
     list_an_expired_case_with_a_recalled_pack()
