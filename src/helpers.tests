@@ -22,6 +22,8 @@ pub const case_gtin = "16118000000010"
 
 pub fn date(text: Str) -> time.Date { time.Date.parse(text) else panic("not a date") }
 
+pub fn moment(text: Str) -> Moment { time.parse(text) else panic("not a time") }
+
 pub fn product(gtin: Str) -> Product { Product.parse(gtin) else panic("not a GTIN") }
 
 pub fn pack_id(serial: Code) -> Id { Id { product: product(pack_gtin), serial } }

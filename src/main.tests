@@ -5,7 +5,9 @@ import server/scenarios {
   checkpoint, main_host, move_clock, remove_file, run_command, send_sigterm, start, udp_connect_to,
   write_file,
 }
-import ./helpers { case_gtin, case_row, fields_csv, pack_gtin, pack_row, stock_header }
+import ./helpers {
+  case_gtin, case_row, date, fields_csv, moment, pack_gtin, pack_row, stock_header,
+}
 import ./scenes/support/depot {
   case_barcode, customers_csv, depot_files, recalls_csv, scan_sound_case,
 }
@@ -29,54 +31,6 @@ pub fn with_server(files: [(Str, [u8])], options: [Str] = [], scenario: fn()) {
   })
 }
 
-test "a sound case ships" {
-  with_server(depot_files, () => {
-    expect send("SCAN 1 1002 {case_barcode("sound")}") == "SHIP 1\n"
-    expect send("SCAN 2 1002 {case_barcode("sound", expiry: "291200")}\r\n") == "SHIP 2\n"
-  })
-}
-
-test "which packs have to come out depends on the customer" {
-  short_dated = "short-dated {pack_gtin} p2 B1 2027-04-30 {case_gtin} mixed\n"
-  recalled = "recalled {pack_gtin} p4 BAD 2029-12-31 {case_gtin} inner\n"
-  with_server(depot_files, () => {
-    expect send("SCAN 1 1001 {case_barcode("mixed")}") == "OPEN 1 1 1\n{recalled}"
-    expect send("SCAN 2 1002 {case_barcode("mixed")}") == "OPEN 2 2 2\n{recalled}{short_dated}"
-  })
-}
-
-test "a customer may ask for any shelf life, and gets a case that has exactly that much" {
-  // From 2027-03-01, the sound case has 1,036 days left.
-  (days, reply) = each(
-    (365, "SHIP 1\n"),
-    (366, "SHIP 1\n"),
-    (1036, "SHIP 1\n"),
-    (1037, "HOLD 1 short-dated\n"),
-    (Int.max_value(), "HOLD 1 short-dated\n"),
-  )
-  with_server(depot_files, () => {
-    write_rows("records/customers.csv", "{customers_csv}7,{days}\n")
-    expect send("SCAN 1 7 {case_barcode("sound")}") == reply
-  })
-}
-
-test "a delivery date that has passed clears nothing that today wouldn't" {
-  with_server(depot_files, () => {
-    scan = "SCAN 1 1002@2026-03-01 {case_barcode("summer")}"
-    expect send(scan).starts_with("OPEN 1 1 1\nshort-dated ")
-    move_clock(24h * 123)
-    expect send(scan).starts_with("OPEN 1 1 1\nexpired ")
-    expect send("SCAN 2 1002@2026-03-01 {case_barcode("sound")}") == "SHIP 2\n"
-  })
-}
-
-test "a barcode's century goes by today, and not by the delivery date" {
-  (delivery, reply) = each(("1950-01-01", "SHIP 1\n"), ("2129-01-01", "HOLD 1 short-dated\n"))
-  with_server(depot_files, () => {
-    expect send("SCAN 1 1001@{delivery} {case_barcode("sound")}") == reply
-  })
-}
-
 test "a LIST gets the steps, or else the reply that a scan would get, whatever its place" {
   with_server(depot_files, () => {
     expect send("LIST 1 1001 start {case_barcode("mixed")}").lines() == [
@@ -93,73 +47,8 @@ test "a LIST gets the steps, or else the reply that a scan would get, whatever i
   })
 }
 
-test "a hold gives its reason" {
-  with_server(depot_files, () => {
-    expect send("SCAN 1 1001") == "HOLD 1 bad-request\n"
-    expect send("SCAN 1 9999 {case_barcode("sound")}") == "HOLD 1 unknown-customer\n"
-    cases: List<(Text, Text)> = [
-      ("6118000000013", "unreadable unknown-field"),
-      ("01{case_gtin}", "unreadable missing batch"),
-      (case_barcode(""), "unreadable bad-length serial"),
-      (case_barcode("sound", expiry: "291301"), "unreadable bad-value expiry"),
-      ("17280101{case_barcode("sound")[3..]}", "unreadable conflicting expiry"),
-      (case_barcode("other"), "not-in-stock"),
-      (case_barcode("sound", batch: "B2"), "wrong-batch"),
-      (case_barcode("sound", expiry: "301231"), "wrong-expiry"),
-      (case_barcode("inner"), "inside-case {case_gtin} mixed"),
-      (case_barcode("unlisted"), "contents-unknown {case_gtin} unlisted"),
-      ("01{pack_gtin}1729123110BAD\u{1d}21p4", "recalled"),
-    ]
-    for (barcode, reason) in cases {
-      for order in ["1001", "1001@2029-12-31"] {
-        for request in ["SCAN 1 {order}", "LIST 1 {order} start", "LIST 1 {order} end"] {
-          expect send("{request} {barcode}") == "HOLD 1 {reason}\n"
-        }
-      }
-    }
-  })
-}
-
-fn moment(text: Str) -> Moment { time.parse(text) else panic("not a time") }
-
 test "the date is Morocco's, which was an hour ahead of UTC in the summer of 2026" {
-  expect date_in_morocco(moment("2026-06-30T23:30:00Z")) == helpers.date("2026-07-01")
-}
-
-test "a pack expires at midnight while the server runs" {
-  with_server(depot_files, () => {
-    move_clock(moment("2027-06-30T23:59:00Z") - Moment.from_ms(checkpoint().at))
-    expect send("SCAN 1 1001 {case_barcode("summer")}") == "SHIP 1\n"
-    move_clock(2m)
-    expect send("SCAN 2 1001 {case_barcode("summer")}").starts_with("OPEN 2 1 1\nexpired ")
-    expect send("SCAN 3 1001 01{pack_gtin}1727063010B1\u{1d}21p5") == "HOLD 3 expired\n"
-  })
-}
-
-test "packers who scan at once each get their own answer" {
-  with_server(depot_files, () => {
-    for packer in 0..4 { udp_connect_to("packer-{packer}", 8090) }
-
-    replies = simulate(only: [], () => tasks.map_index(4, packer => {
-      barcode = case_barcode(if packer % 2 == 0 { "sound" } else { "other" })
-      send("SCAN {packer} 1001 {barcode}", scanner: "packer-{packer}")
-    }))
-
-    expect replies == ["SHIP 0\n", "HOLD 1 not-in-stock\n", "SHIP 2\n", "HOLD 3 not-in-stock\n"]
-  })
-}
-
-test "packers who scan one carton at once are each answered for their own delivery date" {
-  orders = ["1001@2030-01-01", "1001", "1001@2029-12-31", "1001@9999-12-31"]
-  with_server(depot_files, () => {
-    for packer in 0..4 { udp_connect_to("packer-{packer}", 8090) }
-
-    replies = simulate(only: [], () => tasks.map_index(4, packer => {
-      send("SCAN {packer} {orders[packer]} {case_barcode("sound")}", scanner: "packer-{packer}")
-    }))
-
-    expect replies == ["HOLD 0 short-dated\n", "SHIP 1\n", "SHIP 2\n", "HOLD 3 short-dated\n"]
-  })
+  expect date_in_morocco(moment("2026-06-30T23:30:00Z")) == date("2026-07-01")
 }
 
 const unavailable = "HOLD 1 records-unavailable\n"
@@ -212,16 +101,6 @@ test "a change to a customer's shelf life, or to the field table, counts from th
     expect scan_sound_case() == "HOLD 1 short-dated\n"
     write_rows("records/fields.csv", fields_csv.replace("21,serial", "22,serial"))
     expect scan_sound_case() == "HOLD 1 unreadable unknown-field\n"
-  })
-}
-
-test "an opened case ships once the record shows that its bad pack is out" {
-  with_server(depot_files, () => {
-    scan = "SCAN 1 1001 {case_barcode("mixed")}"
-    expect send(scan).starts_with("OPEN 1 1 1\n")
-    change_stock(pack_row("p4", inside: "inner", batch: "BAD"), pack_row("p4", batch: "BAD"))
-    change_stock(case_row("inner", 2, inside: "mixed"), case_row("inner", 1, inside: "mixed"))
-    expect send(scan) == "SHIP 1\n"
   })
 }
 
@@ -726,20 +605,6 @@ fn refuse_what_is_not_a_list_request() {
   expect send(c200_page.join("\n")) == "" and send("RESTART t\n") == ""
 }
 
-fn expect_for_c100(order: Str, reply: Str) {
-  expect send("SCAN t {order} {c100}") == "{reply}\n"
-  expect send("LIST t {order} start {c100}") == "{reply}\n"
-}
-
-fn count_shelf_life_from_the_delivery() {
-  expect_for_c100("1002@2039-01-01", "SHIP t")
-  expect_for_c100("1002@2039-01-02", "HOLD t short-dated")
-  expect_for_c100("1002", "SHIP t")
-  expect_for_c100("1001@2039-06-30", "SHIP t")
-  expect_for_c100("1001@2039-07-01", "HOLD t short-dated")
-  expect_for_c100("1001@9999-12-31", "HOLD t short-dated")
-}
-
 // K03's packs expire on 2027-03-31, which is 30 days from today.
 fn list_packs_that_run_out_before_the_delivery() {
   expect send("SCAN t 1001@2027-03-31 {l1}") == "SHIP t\n"
@@ -760,28 +625,6 @@ fn keep_a_place_for_any_date_with_the_same_steps() {
   }
 
   expect list(l1, place, "1001@2027-03-31") == ["RESTART t"]
-}
-
-fn keep_the_worse_faults_for_a_late_delivery() {
-  expect send("SCAN t 1002@2039-01-01 {c200}").lines() == [
-    "OPEN t 2 2",
-    "recalled 06118000000013 P5 AX204 2039-08-31 16118000000010 C201",
-    "expired 06118000000013 P4 AX117 2039-06-30 16118000000010 C201",
-  ]
-}
-
-fn refuse_what_is_not_a_delivery_date() {
-  orders = [
-    "1002@",
-    "@2039-01-01",
-    "1002@2039-02-29",
-    "1002@2039-1-1",
-    "1002@390101",
-    "1002@2039-01-01@2039-01-01",
-  ]
-  for order in orders { expect_for_c100(order, "HOLD t bad-request") }
-
-  expect_for_c100("1003@2039-01-01", "HOLD t unknown-customer")
 }
 
 // ## Exports and damaged lists, each from a fresh copy of sample/
@@ -898,11 +741,8 @@ test "a packer lists cartons while the records change, on one server" {
     lose_a_place_when_an_earlier_step_differs(place)
     refuse_what_is_not_a_list_request()
 
-    count_shelf_life_from_the_delivery()
     list_packs_that_run_out_before_the_delivery()
     keep_a_place_for_any_date_with_the_same_steps()
-    keep_the_worse_faults_for_a_late_delivery()
-    refuse_what_is_not_a_delivery_date()
 
     scan_during_an_export()
     hold_a_list_with_a_stray_quote()

@@ -1,5 +1,5 @@
 // A small set of records, with cases that are named for what they show. The batch BAD is recalled.
-import /src/helpers { case_gtin, case_row, fields_csv, pack_gtin, pack_row, product, stock_header }
+import /src/helpers { case_gtin, case_row, fields_csv, pack_gtin, pack_row, stock_header }
 import ./steps { send, with_end_row }
 
 pub const customers_csv = "customer,min_shelf_life_days\n1001,0\n1002,180\n"
