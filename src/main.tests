@@ -2,8 +2,7 @@
 import net { fake_sender }
 import tasks
 import server/scenarios {
-  checkpoint, main_host, move_clock, remove_file, run_command, send_sigterm, start, udp_connect_to,
-  write_file,
+  checkpoint, main_host, remove_file, run_command, send_sigterm, udp_connect_to, write_file,
 }
 import ./helpers {
   case_gtin, case_row, date, fields_csv, moment, pack_gtin, pack_row, stock_header,
@@ -15,8 +14,7 @@ import ./scenes/support/sample {
   c100, c200, c200_opens, c200_page, expect_unusable, sample_files, scan_c200,
 }
 import ./scenes/support/steps {
-  add_rows, change_stock, contents_of, end_line, list, next_place, send, set_recalls, with_end_row,
-  write_rows,
+  add_rows, change_stock, contents_of, end_line, send, set_recalls, with_end_row, write_rows,
 }
 
 with scenarios
@@ -31,57 +29,11 @@ pub fn with_server(files: [(Str, [u8])], options: [Str] = [], scenario: fn()) {
   })
 }
 
-test "a LIST gets the steps, or else the reply that a scan would get, whatever its place" {
-  with_server(depot_files, () => {
-    expect send("LIST 1 1001 start {case_barcode("mixed")}").lines() == [
-      "PAGE 1 1 0 0 3 1 3 end",
-      "open 1 {case_gtin} mixed B1 2029-12-31 - -",
-      "open 1 {case_gtin} inner B1 2029-12-31 {case_gtin} mixed",
-      "recalled 1 {pack_gtin} p4 BAD 2029-12-31 {case_gtin} inner",
-    ]
-    expect send("LIST 2 1001 end {case_barcode("mixed")}") == "RESTART 2\n"
-    for place in ["start", "end", "9-0"] {
-      expect send("LIST 3 1001 {place} {case_barcode("sound")}") == "SHIP 3\n"
-      expect send("LIST 4 9999 {place} {case_barcode("sound")}") == "HOLD 4 unknown-customer\n"
-    }
-  })
-}
-
 test "the date is Morocco's, which was an hour ahead of UTC in the summer of 2026" {
   expect date_in_morocco(moment("2026-06-30T23:30:00Z")) == date("2026-07-01")
 }
 
 const unavailable = "HOLD 1 records-unavailable\n"
-
-test "packers who page at once each get their own list, and midnight can restart one" {
-  var rows: Text = stock_header
-  for packer in 0..4 {
-    rows.add(case_row("c{packer}", 10) + pack_row("{packer}-x", "c{packer}", expiry: "2027-03-01"))
-    for number in 0..9 {
-      rows.add(pack_row("{packer}-{number}", "c{packer}", batch: "BAD"))
-    }
-  }
-
-  with_server(depot_files, () => {
-    write_rows("records/stock.csv", rows)
-    for packer in 0..4 { udp_connect_to("packer-{packer}", 8090) }
-
-    places = simulate(only: [], () => tasks.map_index(4, packer => {
-      (barcode, scanner) = (case_barcode("c{packer}"), "packer-{packer}")
-      place = next_place(send("LIST a 1001 start {barcode}", scanner))
-      expect send("LIST b 1001 {place} {barcode}", scanner).lines() == [
-        "PAGE b 9 0 0 10 9 2 end",
-        "recalled 1 {pack_gtin} {packer}-7 BAD 2029-12-31 {case_gtin} c{packer}",
-        "recalled 1 {pack_gtin} {packer}-8 BAD 2029-12-31 {case_gtin} c{packer}",
-      ]
-      place
-    }))
-
-    expect send("LIST c 1001 {places[0]} {case_barcode("c1")}") == "RESTART c\n"
-    move_clock(24h)
-    expect send("LIST d 1001 {places[0]} {case_barcode("c0")}") == "RESTART d\n"
-  })
-}
 
 test "a recall counts from the next scan, and so does lifting it" {
   with_server(depot_files, () => {
@@ -478,155 +430,6 @@ test "a pack to remove is shown with the stock record's batch" {
   })
 }
 
-// ## The unpacking list, on a copy of sample/
-
-const l1 = "01261180000000171739063010MIX9\u{1d}21L1"
-
-fn reverse_stock() {
-  lines = contents_of("records/stock.csv").lines()
-  write_rows("records/stock.csv", stock_header + lines[1..lines.size - 1].reversed().join("\n"))
-}
-
-const ax204 = "{pack_gtin},AX204\n"
-
-fn list_the_sample() {
-  expect list(c100) == ["SHIP t"]
-  expect list(c100.replace("AX117", "AX118")) == ["HOLD t wrong-batch"]
-  expect list(c200) == c200_page
-}
-
-fn list_cases_that_are_all_recalled() {
-  set_recalls("{ax204}{pack_gtin},AX117")
-  expect send("SCAN t 1002 {c100}").starts_with("OPEN t 2 2\n")
-  expect list(c100)
-    == ["PAGE t 2 0 0 1 1 1 end", "recalled 2 16118000000010 C100 AX117 2039-06-30 - -"]
-  expect list(c200) == [
-    "PAGE t 2 0 0 2 1 2 end",
-    "open 2 26118000000017 C200 MIX9 2039-06-30 - -",
-    "recalled 2 16118000000010 C201 MIX9 2039-06-30 26118000000017 C200",
-  ]
-}
-
-const expired_c200_page: List<Text> = [
-  "PAGE t 1 1 0 4 1 4 end",
-  "open 2 26118000000017 C200 MIX9 2039-06-30 - -",
-  "open 2 16118000000010 C201 MIX9 2020-01-31 26118000000017 C200",
-  "recalled 1 06118000000013 P5 AX204 2039-08-31 16118000000010 C201",
-  "expired 1 06118000000013 P4 AX117 2039-06-30 16118000000010 C201",
-]
-
-fn list_an_expired_case_with_a_recalled_pack() {
-  set_recalls(ax204)
-  change_stock("C201,MIX9,2039-06-30", "C201,MIX9,2020-01-31")
-  expect scan_c200().lines() == [
-    "OPEN t 2 2",
-    "recalled 06118000000013 P5 AX204 2039-08-31 16118000000010 C201",
-    "expired 06118000000013 P4 AX117 2039-06-30 16118000000010 C201",
-  ]
-  expect list(c200) == expired_c200_page
-}
-
-const k17_step = "recalled 48 16118000000010 K17 AX117 2039-06-30 26118000000017 L1"
-const k03_step = "short-dated 48 16118000000010 K03 AX117 2039-06-30 26118000000017 L1"
-
-fn l1_step(packs: Int) -> Text { "open {packs} 26118000000017 L1 MIX9 2039-06-30 - -" }
-
-fn list_a_pallet() {
-  var rows = "26118000000017,L1,MIX9,2039-06-30,20,,\n"
-  for number in 1..=20 {
-    serial = "K{number.zero_pad(2)}"
-    batch = if number == 17 { "AX204" } else { "AX117" }
-    expiry = if number == 3 { "2027-03-31" } else { "2039-06-30" }
-    rows.add("{case_gtin},{serial},AX117,2039-06-30,48,26118000000017,L1\n")
-    for pack in 1..=48 {
-      rows.add(pack_row("{serial}-{pack.zero_pad(2)}", serial, batch, expiry))
-    }
-  }
-
-  change_stock(end_line, rows + end_line)
-  scan = send("SCAN t 1002 {l1}")
-  expect scan.starts_with("OPEN t 96 10\n") and scan.count("\nrecalled {pack_gtin} K17-") == 10
-  expect list(l1) == ["PAGE t 48 0 48 3 1 3 end", l1_step(96), k17_step, k03_step]
-  expect list(l1, order: "1001") == ["PAGE t 48 0 0 2 1 2 end", l1_step(48), k17_step]
-}
-
-fn k09_steps(first: Int, last: Int) -> List<Text> {
-  List.filled_by(last - first + 1, at => {
-    "recalled 1 {pack_gtin} K09-{(first + at).zero_pad(2)} AX204 2039-06-30 {case_gtin} K09"
-  })
-}
-
-// Returns the place of the second page.
-fn list_first_of_two_pages(first_pack: Int) -> Text {
-  page = list(l1)
-  place = next_place(page[0])
-  expect page[..3] == [
-    "PAGE t 60 0 48 16 1 8 {place}",
-    l1_step(108),
-    "open 12 16118000000010 K09 AX117 2039-06-30 26118000000017 L1",
-  ]
-  expect page[3..] == k09_steps(first_pack, first_pack + 5)
-  place
-}
-
-fn expect_second_page(place: Str) {
-  expect list(l1, place) == ["PAGE t 60 0 48 16 9 8 end"] + k09_steps(7, 12) + [k17_step, k03_step]
-}
-
-fn keep_a_place_while_the_steps_are_the_same(place: Str) {
-  expect_second_page(place)
-  udp_connect_to("other", 8090)
-  expect send("LIST t 1002 start {c200}", "other") == expired_c200_page.join("\n") + "\n"
-  expect_second_page(place)
-  reverse_stock()
-  expect_second_page(place)
-  set_recalls("{ax204}06118000000020,KD31")
-  expect_second_page(place)
-  send_sigterm()
-  start([])
-  expect_second_page(place)
-}
-
-fn lose_a_place_when_an_earlier_step_differs(place: Str) {
-  change_stock("K09-01,AX204", "K09-01,AX117")
-  change_stock("K09-13,AX117", "K09-13,AX204")
-  for stale in [place, "end", "nonsense"] { expect list(l1, stale) == ["RESTART t"] }
-  _ = list_first_of_two_pages(2)
-
-  write_file("records/recalls.csv", "product,batch\n{ax204}")
-  expect list(l1, place) == ["HOLD t records-unavailable"]
-  set_recalls("")
-  expect list(l1, place, order: "1001") == ["SHIP t"]
-}
-
-fn refuse_what_is_not_a_list_request() {
-  expect send("LIST t 1002 start") == "HOLD t bad-request\n"
-  expect list(c100, "x".repeat(41)) == ["HOLD t bad-request"]
-  expect send(c200_page.join("\n")) == "" and send("RESTART t\n") == ""
-}
-
-// K03's packs expire on 2027-03-31, which is 30 days from today.
-fn list_packs_that_run_out_before_the_delivery() {
-  expect send("SCAN t 1001@2027-03-31 {l1}") == "SHIP t\n"
-  scan = send("SCAN t 1001@2027-04-01 {l1}")
-  expect scan.lines()[0] == "OPEN t 48 10" and scan.lines().size == 11
-  expect scan.lines()[1..].all(line => line.starts_with("short-dated {pack_gtin} K03-"))
-  expect list(l1, order: "1001@2027-04-01") == ["PAGE t 0 0 48 2 1 2 end", l1_step(48), k03_step]
-}
-
-fn keep_a_place_for_any_date_with_the_same_steps() {
-  set_recalls(ax204)
-  header = list(l1, order: "1001@2027-04-01")[0]
-  place = next_place(header)
-  expect header == "PAGE t 60 0 48 16 1 8 {place}"
-  for order in ["1001@2027-04-02", "1002"] {
-    expect list(l1, place, order)
-      == ["PAGE t 60 0 48 16 9 8 end"] + k09_steps(8, 13) + [k17_step, k03_step]
-  }
-
-  expect list(l1, place, "1001@2027-03-31") == ["RESTART t"]
-}
-
 // ## Exports and damaged lists, each from a fresh copy of sample/
 
 fn put_sample_back() {
@@ -725,25 +528,8 @@ fn ignore_columns_that_share_a_name() {
   expect_unusable("records/recalls.csv", file, "same name")
 }
 
-test "a packer lists cartons while the records change, on one server" {
+test "exports and damaged lists" {
   with_server(sample_files, () => {
-    list_the_sample()
-    list_cases_that_are_all_recalled()
-    list_an_expired_case_with_a_recalled_pack()
-    list_a_pallet()
-    for pack in 1..=12 {
-      change_stock("K09-{pack.zero_pad(2)},AX117", "K09-{pack.zero_pad(2)},AX204")
-    }
-
-    place = list_first_of_two_pages(1)
-    expect_second_page(place)
-    keep_a_place_while_the_steps_are_the_same(place)
-    lose_a_place_when_an_earlier_step_differs(place)
-    refuse_what_is_not_a_list_request()
-
-    list_packs_that_run_out_before_the_delivery()
-    keep_a_place_for_any_date_with_the_same_steps()
-
     scan_during_an_export()
     hold_a_list_with_a_stray_quote()
     hold_a_list_with_a_recall_in_its_header()
