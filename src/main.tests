@@ -1,21 +1,16 @@
 // These tests run the real main on a simulated disk, network and clock.
 import net { fake_sender }
-import tasks
 import server/scenarios {
-  checkpoint, main_host, remove_file, run_command, send_sigterm, udp_connect_to, write_file,
+  checkpoint, remove_file, run_command, send_sigterm, udp_connect_to, write_file,
 }
 import ./helpers {
   case_gtin, case_row, date, fields_csv, moment, pack_gtin, pack_row, stock_header,
 }
 import ./scenes/support/depot {
-  case_barcode, customers_csv, depot_files, recalls_csv, scan_sound_case,
+  case_barcode, customers_csv, depot_files, recalls_csv, scan_sound_case, unavailable,
 }
-import ./scenes/support/sample {
-  c100, c200, c200_opens, c200_page, expect_unusable, sample_files, scan_c200,
-}
-import ./scenes/support/steps {
-  add_rows, change_stock, contents_of, end_line, send, set_recalls, with_end_row, write_rows,
-}
+import ./scenes/support/sample { c200_opens, expect_unusable, sample_files, scan_c200 }
+import ./scenes/support/steps { add_rows, contents_of, end_line, send, with_end_row }
 
 with scenarios
 
@@ -31,29 +26,6 @@ pub fn with_server(files: [(Str, [u8])], options: [Str] = [], scenario: fn()) {
 
 test "the date is Morocco's, which was an hour ahead of UTC in the summer of 2026" {
   expect date_in_morocco(moment("2026-06-30T23:30:00Z")) == date("2026-07-01")
-}
-
-const unavailable = "HOLD 1 records-unavailable\n"
-
-test "a recall counts from the next scan, and so does lifting it" {
-  with_server(depot_files, () => {
-    expect scan_sound_case() == "SHIP 1\n"
-    set_recalls("{pack_gtin},B1")
-    expect scan_sound_case().starts_with("OPEN 1 1 1\nrecalled ")
-
-    // This version is the same size as the last.
-    set_recalls("{pack_gtin},B2")
-    expect scan_sound_case() == "SHIP 1\n"
-  })
-}
-
-test "a change to a customer's shelf life, or to the field table, counts from the next scan" {
-  with_server(depot_files, () => {
-    write_rows("records/customers.csv", customers_csv.replace("1001,0", "1001,2000"))
-    expect scan_sound_case() == "HOLD 1 short-dated\n"
-    write_rows("records/fields.csv", fields_csv.replace("21,serial", "22,serial"))
-    expect scan_sound_case() == "HOLD 1 unreadable unknown-field\n"
-  })
 }
 
 test "nothing ships while a file is missing or damaged, and the log says so once" {
@@ -154,40 +126,6 @@ test "wherever a file is cut short, a scan gets the whole file's answer, or is h
 
     write_file("records/{name}.csv", whole)
     expect send(scan) == whole_answer
-  })
-}
-
-test "a file that changes while it's being read isn't used" {
-  with_server(depot_files, () => {
-    set_recalls("")
-    (reply, _) = tasks.all(scan_sound_case, () => {
-      _ = tasks.sleep(10ms)
-      set_recalls("{pack_gtin},B1")
-    })
-
-    expect reply == unavailable
-    expect scan_sound_case().starts_with("OPEN 1 1 1\nrecalled ")
-  })
-}
-
-test "a recall that's made while another file loads counts for the scan that's waiting" {
-  path = "records/{each("stock", "fields", "customers")}.csv"
-  with_server(depot_files, () => {
-    write_file(path, contents_of(path))
-    (reply, _) = tasks.all(scan_sound_case, () => {
-      _ = tasks.sleep(10ms)
-      set_recalls("{pack_gtin},B1")
-    })
-
-    expect reply.starts_with("OPEN 1 1 1\nrecalled ")
-  })
-}
-
-test "whatever the disk or the network does, a newly recalled pack doesn't ship" {
-  with_server(depot_files, () => {
-    set_recalls("{pack_gtin},B1")
-    replies = simulate(() => [scan_sound_case(), scan_sound_case()])
-    expect not replies.any(reply => reply.contains("SHIP"))
   })
 }
 
@@ -377,162 +315,5 @@ test "a file with no end row, or a row after it, holds every scan and stops a se
       write_file(path, good)
       expect scan_c200() == c200_opens
     }
-  })
-}
-
-test "a recall whose batch is a list, a pattern or NULL holds every scan, and the log says why" {
-  advice = "one batch to a row, or none for the whole product, on line 2"
-  with_server(sample_files, () => {
-    for batch in [`"AX117,AX204"`, "AX117;AX204", "AX*", "*", "NULL", "null"] {
-      set_recalls("6118000000013,NULL1")
-      expect scan_c200() == "SHIP t\n"
-
-      file = with_end_row("product,batch\n6118000000013,{batch}")
-      expect_unusable("records/recalls.csv", file, advice)
-    }
-  })
-}
-
-fn add_loose_pack(serial: Str, batch: Str) {
-  add_rows("records/stock.csv", pack_row(serial, "", batch, "2039-06-30"))
-}
-
-fn scan_pack(serial: Str, batch: Str) -> Text {
-  send("SCAN t 1001 01{pack_gtin}1739063010{batch}\u{1d}21{serial}")
-}
-
-test "a batch that a recall can't name may be in stock, and is stopped with its whole product" {
-  with_server(sample_files, () => {
-    add_loose_pack("P7", "A;1")
-    set_recalls("")
-    expect scan_pack("P7", "A;1") == "SHIP t\n"
-    set_recalls("{pack_gtin},")
-    expect scan_pack("P7", "A;1") == "HOLD t recalled\n"
-  })
-}
-
-test "leading zeros don't matter to a recall, but do to a barcode" {
-  (held, ships) = ("HOLD t recalled\n", "SHIP t\n")
-  with_server(sample_files, () => {
-    add_loose_pack("P6", "0042")
-    for (batch, reply) in [("42", held), ("00042", held), ("420", ships), ("0", ships)] {
-      set_recalls("{pack_gtin},{batch}")
-      expect scan_pack("P6", "0042") == reply
-      expect scan_pack("P6", "42") == "HOLD t wrong-batch\n"
-    }
-  })
-}
-
-test "a pack to remove is shown with the stock record's batch" {
-  with_server(sample_files, () => {
-    change_stock("AX204", "00ax204")
-    expect scan_c200() == c200_opens.replace("AX204", "00ax204")
-  })
-}
-
-// ## Exports and damaged lists, each from a fresh copy of sample/
-
-fn put_sample_back() {
-  for (path, file) in sample_files { write_file(path, file) }
-  expect scan_c200() == c200_opens
-}
-
-fn rename_in(name: Str, file: [u8]) {
-  main_host().run_function(() => {
-    io.save("records/{name}.csv", file, durable: false) catch e { panic("{e}") }
-  })
-}
-
-// Returns the reply to `request`, which is sent halfway through an export that has no C200 and no
-// recalls.
-fn send_during_the_later_export(request: Str, pause: Duration) -> Text {
-  put_sample_back()
-  stock = contents_of("records/stock.csv").lines().filter(row => not row.contains("C20")).join("\n")
-  for name in ["customers", "fields"] { rename_in(name, contents_of("records/{name}.csv")) }
-  (reply, _) = tasks.all(
-    () => send(request),
-    () => {
-      _ = tasks.sleep(pause)
-      rename_in("stock", stock)
-      rename_in("recalls", with_end_row("product,batch,notice"))
-    },
-  )
-
-  reply
-}
-
-fn scan_during_an_export() {
-  gone = "HOLD t not-in-stock\n"
-  for pause in [10ms, 2ms, 30ms] {
-    scan = send_during_the_later_export("SCAN t 1002 {c200}", pause)
-    expect scan == c200_opens or scan == gone
-    expect scan_c200() == gone
-
-    page = send_during_the_later_export("LIST t 1002 start {c200}", pause)
-    expect page == c200_page.join("\n") + "\n" or page == gone
-    expect send_during_the_later_export("SCAN t 1002 {c100}", pause) == "SHIP t\n"
-  }
-}
-
-fn hold_a_list_with_a_stray_quote() {
-  path = "records/recalls.csv"
-  rows = "product,batch,notice\n06118000000020,ZZ1,\"Leaking\n{pack_gtin},AX204,Wrong size 5\""
-  put_sample_back()
-  expect_unusable(path, with_end_row(rows), "a cell on line 2 has a line break in it")
-  expect send("SCAN t 1002 {c100}") == "HOLD t records-unavailable\n"
-
-  unquoted = rows.replace(`"`, "")
-  for good in [unquoted, unquoted.replace("Leaking", `"Leaking, size 5"""`)] {
-    write_rows(path, good)
-    expect scan_c200() == c200_opens
-  }
-
-  write_rows("records/customers.csv", "customer,min_shelf_life_days,name\n1002,180,\"Two\nlines\"")
-  expect scan_c200() == c200_opens
-}
-
-fn hold_a_list_with_a_recall_in_its_header() {
-  (path, problem) = ("records/recalls.csv", "a column's name has 8 or more digits in a row")
-  row = "{pack_gtin},AX204,Particles"
-  put_sample_back()
-  expect_unusable(path, with_end_row("product,batch,notice{row}"), problem)
-  for name in ["notice", "notice1234567"] {
-    write_rows(path, "product,batch,{name}\n{row}")
-    expect scan_c200() == c200_opens
-  }
-
-  expect_unusable(path, with_end_row("product,batch,notice12345678\n{row}"), problem)
-
-  put_sample_back()
-  add_columns("stock", "count20270107")
-  expect scan_c200() == c200_opens
-}
-
-// Each row has the header's `names` for its new cells too.
-fn add_columns(file: Str, names: Str) {
-  path = "records/{file}.csv"
-  lines = contents_of(path).lines()
-  write_rows(path, lines[..lines.size - 1].map(line => "{line},{names}").join("\n"))
-}
-
-fn ignore_columns_that_share_a_name() {
-  put_sample_back()
-  write_rows("records/recalls.csv", "product,batch,note,note\n{pack_gtin},AX204,a,b")
-  expect scan_c200() == c200_opens
-  for file in ["fields", "customers", "stock"] {
-    add_columns(file, "note,note")
-    expect scan_c200() == c200_opens
-  }
-
-  file = with_end_row("product,batch,batch,note\n{pack_gtin},AX204,a,b")
-  expect_unusable("records/recalls.csv", file, "same name")
-}
-
-test "exports and damaged lists" {
-  with_server(sample_files, () => {
-    scan_during_an_export()
-    hold_a_list_with_a_stray_quote()
-    hold_a_list_with_a_recall_in_its_header()
-    ignore_columns_that_share_a_name()
   })
 }

@@ -38,4 +38,6 @@ pub fn case_barcode(serial: Str, batch: Str = "B1", expiry: Str = "291231") -> T
   "]d201{case_gtin}17{expiry}10{batch}\u{1d}21{serial}"
 }
 
+pub const unavailable = "HOLD 1 records-unavailable\n"
+
 pub fn scan_sound_case() -> Text { send("SCAN 1 1001 {case_barcode("sound")}") }
