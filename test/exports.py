@@ -8,7 +8,7 @@ import threading
 import time
 from pathlib import Path
 
-from harness import END_ROW, Scanner, expect, replace_file, run_checks, serving
+from harness import END_ROW, Scanner, expect, replace_file, run_checks, run_until_exit, serving
 
 SAMPLE = {file.name: file.read_text() for file in (Path(__file__).parent / "../sample").iterdir()}
 RESPELLED = {name: text.replace("AX204", "AX-204") for name, text in SAMPLE.items()}
@@ -152,6 +152,51 @@ def check_recall_written_through_a_map():
             expect(scanner.ask(SCAN_C200), OPENS)
 
 
+def check_writer_that_has_yet_to_write():
+    write_folder("open", SAMPLE)
+    with serving("open"), Scanner() as scanner:
+        expect(scanner.ask(SCAN_C200), OPENS)
+        with open("open/recalls.csv", "r+") as recalls:
+            expect(scanner.ask(SCAN_C200), OPENS)
+            recalls.seek(SAMPLE["recalls.csv"].index("AX204"))
+            recalls.write("AX999")
+            recalls.flush()
+            expect(scanner.ask(SCAN_C200), UNAVAILABLE)
+        expect(scanner.ask(SCAN_C200), "SHIP t\n")
+
+
+def check_start_while_a_file_is_being_written():
+    write_folder("starting", SAMPLE)
+    with open("starting/stock.csv", "r+"):
+        code, log = run_until_exit("starting")
+        expect((code, "stock.csv" in log), (2, True))
+    with serving("starting"), Scanner() as scanner:
+        expect(scanner.ask(SCAN_C200), OPENS)
+
+
+def check_start_on_a_port_that_is_taken():
+    write_folder("sample", SAMPLE)
+    with serving("sample"), Scanner() as scanner:
+        expect(scanner.ask(SCAN_C200), OPENS)
+        expect(run_until_exit("sample")[0], 1)
+        expect(scanner.ask(SCAN_C200), OPENS)
+
+
+def check_link_turned_to_an_unfinished_export():
+    write_folder("sample", SAMPLE)
+    write_folder("unfinished", {name: LATER[name] for name in LATER if name != "recalls.csv"})
+    turn("current", "sample")
+    with serving("current"), Scanner() as scanner:
+        expect(scanner.ask(SCAN_C200), OPENS)
+        for folder, reply in [
+            ("nowhere", UNAVAILABLE), ("sample", OPENS), ("unfinished", UNAVAILABLE),
+        ]:
+            turn("current", folder)
+            expect(scanner.ask(SCAN_C200), reply)
+        write_folder("unfinished", {"recalls.csv": LATER["recalls.csv"]})
+        expect(scanner.ask(SCAN_C200), NOT_IN_STOCK)
+
+
 run_checks(
     check_files_renamed_in,
     check_link_turned_with_scans_waiting,
@@ -160,4 +205,8 @@ run_checks(
     check_two_large_exports,
     check_a_million_recalls,
     check_recall_written_through_a_map,
+    check_writer_that_has_yet_to_write,
+    check_start_while_a_file_is_being_written,
+    check_start_on_a_port_that_is_taken,
+    check_link_turned_to_an_unfinished_export,
 )

@@ -24,16 +24,25 @@ def run_checks(*checks):
         print(f"{check.__name__}: {time.monotonic() - began:.2f} s")
 
 
+def command(records):
+    return [os.environ["PROGRAM"], "--listen", f"{HOST}:{PORT}", "--records", records]
+
+
 @contextlib.contextmanager
 def serving(records):
     """Starts the server, and gives its process once it's listening."""
-    command = [os.environ["PROGRAM"], "--listen", f"{HOST}:{PORT}", "--records", records]
-    with subprocess.Popen(command, stdout=subprocess.PIPE, text=True) as server:
+    with subprocess.Popen(command(records), stdout=subprocess.PIPE, text=True) as server:
         try:
             expect(server.stdout.readline(), f"listening on {HOST}:{PORT}\n")
             yield server
         finally:
             server.kill()
+
+
+def run_until_exit(records):
+    """Runs a server that can't start, and returns its exit code and its log."""
+    ended = subprocess.run(command(records), capture_output=True, text=True, timeout=30)
+    return ended.returncode, ended.stderr
 
 
 class Scanner(socket.socket):

@@ -3,7 +3,9 @@ import server/scenarios
 import /src/helpers { pack_gtin, pack_row }
 import /src/main { with_server }
 import ./support/sample { c100, c200_opens, expect_unusable, sample_files, scan_c200 }
-import ./support/steps { add_rows, change_stock, send, set_recalls, with_end_row, write_rows }
+import ./support/steps {
+  add_rows, change_stock, contents_of, send, set_recalls, with_end_row, write_rows,
+}
 
 with scenarios
 
@@ -46,7 +48,33 @@ test "a pack to remove is shown with the stock record's batch" {
   })
 }
 
+test "a case's recall doesn't follow its packs out, and the emptied case counts as a pack" {
+  scan_p4 = "SCAN t 1002 01{pack_gtin}1739063010AX117\u{1d}21P4"
+  with_server(sample_files, () => {
+    expect scan_c200() == c200_opens
+    set_recalls("16118000000010,MIX9")
+    expect send(scan_p4) == "HOLD t inside-case 16118000000010 C201\n"
+
+    change_stock("P4,AX117,2039-06-30,0,16118000000010,C201", "P4,AX117,2039-06-30,0,,")
+    change_stock("P5,AX204,2039-08-31,0,16118000000010,C201", "P5,AX204,2039-08-31,0,,")
+    change_stock("C201,MIX9,2039-06-30,2", "C201,MIX9,2039-06-30,0")
+    expect send(scan_p4) == "SHIP t\n"
+    expect scan_c200()
+      == "OPEN t 1 1\nrecalled 16118000000010 C201 MIX9 2039-06-30 26118000000017 C200\n"
+  })
+}
+
 // ## Lists that could lose a recall
+
+test "a recall's product may have 12 digits, but can't lose a zero to make 11" {
+  path = "records/recalls.csv"
+  with_server(sample_files, () => {
+    expect scan_c200() == c200_opens
+    add_rows(path, "036000291452,B1,Leaking")
+    expect scan_c200() == c200_opens
+    expect_unusable(path, contents_of(path).replace("036000291452", "36000291452"), "line 3")
+  })
+}
 
 test "a recall whose batch is a list, a pattern or NULL holds every scan, and the log says why" {
   advice = "one batch to a row, or none for the whole product, on line 2"

@@ -1,10 +1,11 @@
 // What a scan is told, and why.
 import tasks
-import server/scenarios { udp_connect_to }
+import server/scenarios { remove_file, udp_connect_to, write_file }
 import /src/helpers { case_gtin, case_row, pack_gtin, pack_row }
 import /src/main { with_server }
 import ./support/depot { case_barcode, customers_csv, depot_files }
-import ./support/steps { change_stock, send, write_rows }
+import ./support/sample { c100, c200, c200_opens, sample_files, scan_c200 }
+import ./support/steps { change_stock, contents_of, send, write_rows }
 
 with scenarios
 
@@ -63,6 +64,38 @@ test "a hold gives its reason" {
         }
       }
     }
+  })
+}
+
+// Expects SCAN and LIST to give this reason for holding the carton.
+fn expect_hold(order: Str, barcode: Str, reason: Str) {
+  expect send("SCAN t {order} {barcode}") == "HOLD t {reason}\n"
+  expect send("LIST t {order} start {barcode}") == "HOLD t {reason}\n"
+}
+
+test "of two reasons for a hold, the one that README.md lists first is given" {
+  with_server(sample_files, () => {
+    expect scan_c200() == c200_opens
+    fields = contents_of("records/fields.csv")
+    remove_file("records/fields.csv")
+    expect_hold("x", c200, "bad-request")
+    expect_hold("9999", "junk", "records-unavailable")
+
+    write_file("records/fields.csv", fields)
+    expect_hold("9999", "junk", "unknown-customer")
+    expect_hold("1002", c100.replace("AX117", "AX118").replace("390630", "390629"), "wrong-batch")
+    expect_hold("1002", "01{pack_gtin}1739063010AX204\u{1d}21P5", "wrong-expiry")
+  })
+}
+
+test "a case's own date comes before its missing contents, and either before a recalled pack" {
+  with_server(sample_files, () => {
+    expect scan_c200() == c200_opens
+    expect_hold("1002@2039-01-02", c200, "short-dated")
+
+    change_stock("C200,MIX9,2039-06-30,2", "C200,MIX9,2039-06-30,3")
+    expect_hold("1002@2039-01-02", c200, "short-dated")
+    expect_hold("1002", c200, "contents-unknown 26118000000017 C200")
   })
 }
 
