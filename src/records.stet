@@ -32,14 +32,14 @@ pub type RecordFolder {
   passed: List<Version> = [],    // the links and subfolders that an earlier survey passed
   stood_together: Bool = false,  // whether the last refresh found all four in place at once
 }
-  claim @recalls.compares_bytes
+  claim @recalls.keeps_bytes
 
 pub fn RecordFolder.new(folder: Path) -> RecordFolder {
   RecordFolder {
     path: folder,
     fields: WatchedFile.new("{folder}/fields.csv"),
     customers: WatchedFile.new("{folder}/customers.csv"),
-    recalls: WatchedFile.new("{folder}/recalls.csv", compares_bytes: true),
+    recalls: WatchedFile.new("{folder}/recalls.csv", keeps_bytes: true),
     stock: WatchedFile.new("{folder}/stock.csv"),
   }
 }
@@ -94,10 +94,10 @@ fn RecordFolder.is_in_place(edit self) -> Bool fails io.Error {
 
   has_same_recalls
     and now.files == [
-      @stock.parsed_version,
-      @fields.parsed_version,
-      @customers.parsed_version,
-      @recalls.parsed_version,
+      @stock.last_read?.version,
+      @fields.last_read?.version,
+      @customers.last_read?.version,
+      @recalls.last_read?.version,
     ]
 }
 

@@ -28,19 +28,22 @@ pub fn Version.of(file: unix.Metadata) -> Version {
   }
 }
 
+// All that a file is compared with, to tell whether it has changed since it was read.
+pub data Snapshot { version: Version, bytes: List<u8>? }
+
 pub type WatchedFile<T> {
   path: Path,
-  pub readonly compares_bytes: Bool,
-  pub readonly contents: T? = none,  // none if the file couldn't be used at the last refresh
-  pub readonly parsed_version: Version? = none,
-  parsed_bytes: List<u8> = [],  // only kept if they're compared
+  pub readonly keeps_bytes: Bool,
+  pub readonly last_read: Snapshot? = none,  // none if the last read failed
+  pub readonly contents: T? = none,          // none if that read or its parsing failed
   logged_problem: Text? = none,
 }
+  claim if @last_read is some(snapshot) { (snapshot.bytes is not none) == @keeps_bytes }
 
-// A write through a memory map may leave a file's version as it was. `compares_bytes` catches that,
-// at the cost of reading the file at every check.
-pub fn WatchedFile.new<T: Owned>(path: Path, compares_bytes: Bool = false) -> WatchedFile<T> {
-  WatchedFile { path, compares_bytes }
+// A write through a memory map may leave a file's version as it was. `keeps_bytes` catches that, at
+// the cost of reading the file at every check.
+pub fn WatchedFile.new<T: Owned>(path: Path, keeps_bytes: Bool = false) -> WatchedFile<T> {
+  WatchedFile { path, keeps_bytes }
 }
 
 // Reads the file again if it has changed. A read that fails is tried again at the next refresh, but
@@ -51,8 +54,9 @@ pub fn WatchedFile.refresh<T: Owned, E: Shown>(edit self, parse: fn(Str) -> T fa
     (WatchedFile.is_unchanged returned true and identical(self, old self))
       or any read_whole(path) returned (version, bytes) {
         path == @path
-          and version == @parsed_version
-          and (bytes == @parsed_bytes or not @compares_bytes)
+          and @last_read is some(snapshot)
+          and version == snapshot.version
+          and (bytes == snapshot.bytes or not @keeps_bytes)
           and bytes.utf8() is some(text)
           and identical(contents, parse(text))
       }
@@ -66,10 +70,9 @@ pub fn WatchedFile.refresh<T: Owned, E: Shown>(edit self, parse: fn(Str) -> T fa
   if @is_unchanged() { return }
 
   @contents = none
-  @parsed_version = none
+  @last_read = none
   (version, bytes) = read_whole(@path) catch e { return @log_problem("{e.reason}") }
-  @parsed_version = version
-  if @compares_bytes { @parsed_bytes = bytes }
+  @last_read = Snapshot { version, bytes: if @keeps_bytes { bytes } else { none } }
   text = bytes.utf8() else return @log_problem("it isn't UTF-8")
   @contents = parse(text) catch e { return @log_problem("{e}") }
   @logged_problem = none
@@ -78,7 +81,7 @@ pub fn WatchedFile.refresh<T: Owned, E: Shown>(edit self, parse: fn(Str) -> T fa
 
 pub fn WatchedFile.is_unchanged<T: Owned>(self) -> Bool {
   claim if result {
-    @parsed_version is some(parsed)
+    @last_read?.version is some(parsed)
       and any file_details.metadata(path, follows_links) returned some(now) {
         path == @path
           and follows_links
@@ -88,22 +91,25 @@ pub fn WatchedFile.is_unchanged<T: Owned>(self) -> Bool {
       }
   }
 
-  claim if result and @compares_bytes {
+  claim if result and @keeps_bytes {
     any io.File.read_all(file, _) returned bytes {
-      file.name == @path.display() and bytes == @parsed_bytes
+      file.name == @path.display() and @last_read is some(snapshot) and bytes == snapshot.bytes
     }
   }
 
+  snapshot = @last_read else return false
+
   // Whatever is wrong, the read that follows will report it.
   found = file_details.metadata(@path, follow: true) catch _ { return false }
-  if found is not some(metadata) or Version.of(metadata) != @parsed_version { return false }
-  not @compares_bytes or (@has_same_bytes() catch _ { false })
+  if found is not some(metadata) or Version.of(metadata) != snapshot.version { return false }
+  bytes = snapshot.bytes else return true
+  has_bytes(@path, snapshot.version, bytes) catch _ { false }
 }
 
-fn WatchedFile.has_same_bytes<T: Owned>(self) -> Bool fails io.Error {
+fn has_bytes(path: Path, version: Version, bytes: [u8]) -> Bool fails io.Error {
   // The path may have come to lead to another file.
-  file = io.open(@path)
-  Version.of(file_details.metadata_of(file)) == @parsed_version and file.read_all() == @parsed_bytes
+  file = io.open(path)
+  Version.of(file_details.metadata_of(file)) == version and file.read_all() == bytes
 }
 
 fn WatchedFile.log_problem<T: Owned>(edit self, problem: Str) {
@@ -136,35 +142,42 @@ fn read_whole(path: Path) -> (Version, List<u8>) fails io.Error {
 
   var problem = io.error(path, :changed)
   for _ in 0..max_tries {
-    whole = read_unless_replaced(path) catch e {
-      // If a link is turned while it's being followed, the file can seem gone or out of bounds.
-      if e.reason is not :missing | :denied { fail e }
-      problem = e
-      continue
+    match take attempt_to_read(path) {
+      :whole(version, bytes) => return (version, bytes)
+      :try_again(error) => if error is some(latest) { problem = latest }
     }
-
-    return whole else continue
   }
 
   fail problem
 }
 
-// Returns none if `path` no longer leads to the file that was opened.
-fn read_unless_replaced(path: Path) -> (Version, List<u8>)? fails io.Error {
+// Another try may work if the path came to lead elsewhere, which the system may report as an error.
+type Attempt = whole(Version, List<u8>) | try_again(io.Error?)
+
+fn attempt_to_read(path: Path) -> Attempt fails io.Error {
   // A version from after the read could be that of a later write, which would then go unnoticed.
   claim before file_details.metadata_of(_) { io.File.read_all never called }
 
-  file = io.open(path)
-  file.fail_if_changed(() => {
-    // This comes before the wait, so that any write after the read has a later time.
-    opened = file_details.metadata_of(file)
-    if tasks.sleep(settling_time) is not :woke { fail io.error(path, :canceled) }
+  {
+    file = io.open(path)
+    file.fail_if_changed(() => {
+      // This comes before the wait, so that any write after the read has a later time.
+      opened = file_details.metadata_of(file)
+      if tasks.sleep(settling_time) is not :woke { fail io.error(path, :canceled) }
 
-    // The system only answers for a name that's no link. This one is asked about, but never read.
-    name = system.any_path(io.real_path(path))
-    has_writer = io.is_open_for_writing(name)
-    if not (try file_details.metadata(name, follow: false)).is_same_file(opened) { return none }
-    if has_writer == true { fail io.error(path, :busy) }
-    (Version.of(opened), file.read_all())
-  })
+      // The system only answers for a name that's no link. This one is asked about, but never read.
+      name = system.any_path(io.real_path(path))
+      has_writer = io.is_open_for_writing(name)
+      named = file_details.metadata(name, follow: false)
+      if named is not some(found) or not found.is_same_file(opened) {
+        return Attempt.try_again(none)
+      }
+
+      if has_writer == true { fail io.error(path, :busy) }
+      Attempt.whole(Version.of(opened), file.read_all())
+    })
+  } catch e {
+    // If a link is turned while it's being followed, the file can seem gone or out of bounds.
+    if e.reason is :missing | :denied { :try_again(e) } else { fail e }
+  }
 }
