@@ -7,8 +7,8 @@ import ./end_row
 import ./fields { FieldTable }
 import ./recalls { Recalls }
 import ./stock { Stock }
-import ./survey { Survey }
-import ./watched_file { Version, WatchedFile, settling_time }
+import ./survey { Route, Survey }
+import ./watched_file { WatchedFile, settling_time }
 
 // Each rename of an export can cost a round of reading, but a scan can't wait forever.
 const max_rounds = 10
@@ -29,7 +29,7 @@ pub type RecordFolder {
   customers: WatchedFile<Customers>,
   recalls: WatchedFile<Recalls>,
   stock: WatchedFile<Stock>,
-  passed: List<Version> = [],    // the links and subfolders that an earlier survey passed
+  settled_route: Route = [],     // one that an earlier survey took, at least `settling_time` ago
   stood_together: Bool = false,  // whether the last refresh found all four in place at once
 }
   claim @recalls.keeps_bytes
@@ -47,8 +47,8 @@ pub fn RecordFolder.new(folder: Path) -> RecordFolder {
 // Reads whichever files have changed, until it has four that are in place together.
 pub fn RecordFolder.refresh(edit self) {
   // The records are only used if a survey found them in place, and nothing has been read since.
-  claim @stood_together == last RecordFolder.is_in_place returned true
-  claim before RecordFolder.read_changes(_) { RecordFolder.is_in_place never returned true }
+  claim @stood_together == last RecordFolder.check returned :in_place
+  claim before RecordFolder.read_changes(_) { RecordFolder.check never returned :in_place }
 
   // Records are only taken from a file that has its end row, and from all that's above that.
   claim before csv.decode(rows, _, _) { last end_row.text_above returned above and rows == above }
@@ -59,46 +59,59 @@ pub fn RecordFolder.refresh(edit self) {
   @stood_together = false
   var rounds = 0, stock_reads = 0
   loop {
-    var problem = "its files keep changing"
-    @stood_together = @is_in_place() catch e {
-      problem = "{e.reason}"
-      false
+    finding = @check()
+    if finding is :in_place {
+      @stood_together = true
+      return
     }
 
-    if @stood_together { return }
+    if finding is :new_route(route) { @wait_to_settle(route) }
+
+    // These count the round that's about to begin.
+    rounds += 1
     if not @stock.is_unchanged() { stock_reads += 1 }
-    if rounds == max_rounds or stock_reads > max_stock_reads {
-      return Log.line("can't use {@path.display()}: {problem}")
+    if rounds > max_rounds or stock_reads > max_stock_reads {
+      return Log.line("can't use {@path.display()}: {finding.problem()}")
     }
 
     @read_changes()
     if not @has_every_file() { return }
-    rounds += 1
   }
 }
 
-// Whether the versions that were read were all in the folder at one moment during this call.
-fn RecordFolder.is_in_place(edit self) -> Bool fails io.Error {
-  claim if succeeds and result { WatchedFile<Recalls>.is_unchanged returned true }
+type Finding =
+  | in_place          // the versions that were read were all in the folder at one moment
+  | needs_reading     // a file has changed, or hasn't been loaded
+  | new_route(Route)  // a link or a subfolder has changed, so the survey shows nothing
+  | failed(io.Error)
 
-  if not @has_every_file() { return false }
+// What the log says if this is still the finding when the rounds run out.
+fn Finding.problem(self) -> Text {
+  if self is :failed(error) { "{error.reason}" } else { "its files keep changing" }
+}
+
+// Compares what was read with what's in the folder during this call.
+fn RecordFolder.check(self) -> Finding {
+  claim if result is :in_place { WatchedFile<Recalls>.is_unchanged returned true }
+
+  if not @has_every_file() { return :needs_reading }
 
   // This comes first, so that the survey shows what the other files were as the recalls were read.
   has_same_recalls = @recalls.is_unchanged()
-  now = Survey.of(@path, ["stock.csv", "fields.csv", "customers.csv", "recalls.csv"])
-  if now.passed != @passed {
-    // As with a file, any change after this wait has a later time.
-    if tasks.sleep(settling_time) is :woke { @passed = now.passed }
-    return false
-  }
+  files = [
+    @stock.named_version(),
+    @fields.named_version(),
+    @customers.named_version(),
+    @recalls.named_version(),
+  ]
+  survey = Survey.of(@path, files) catch e { return :failed(e) }
+  if survey.route != @settled_route { return :new_route(survey.route) }
+  if has_same_recalls and survey.found_every_file { :in_place } else { :needs_reading }
+}
 
-  has_same_recalls
-    and now.files == [
-      @stock.last_read?.version,
-      @fields.last_read?.version,
-      @customers.last_read?.version,
-      @recalls.last_read?.version,
-    ]
+// As with a file, any change to the route after this wait has a later time.
+fn RecordFolder.wait_to_settle(edit self, route: Route) {
+  if tasks.sleep(settling_time) is :woke { @settled_route = route }
 }
 
 spec fn has_refreshed_all_but_recalls() -> Bool {

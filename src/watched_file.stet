@@ -112,6 +112,14 @@ fn has_bytes(path: Path, version: Version, bytes: [u8]) -> Bool fails io.Error {
   Version.of(file_details.metadata_of(file)) == version and file.read_all() == bytes
 }
 
+pub data NamedVersion { name: Text, version: Version? }
+
+// The file's name in its folder, and the version that was last read.
+pub fn WatchedFile.named_version<T: Owned>(self) -> NamedVersion {
+  name = @path.name() else panic("a file's path ends with its name")
+  NamedVersion { name: "{name}", version: @last_read?.version }
+}
+
 fn WatchedFile.log_problem<T: Owned>(edit self, problem: Str) {
   if @logged_problem == problem { return }
   @logged_problem = problem
