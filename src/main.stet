@@ -14,7 +14,7 @@ import tzdata
 import zone
 import ./barcode
 import ./fitness { Criteria }
-import ./protocol { Request, Scan }
+import ./protocol { Query, Request }
 import ./records { RecordFolder, Records }
 import ./verdict { Verdict }
 
@@ -40,29 +40,29 @@ data Options is cli.Cli {
 
 fn date_in_morocco(moment: Moment) -> time.Date { morocco.to_local(moment).date }
 
-fn judge_scan(records: Records, scan: Scan, today: time.Date) -> Verdict {
-  spec shelf_life = records.customers.min_shelf_life_of(scan.customer)
+fn judge_query(records: Records, query: Query, today: time.Date) -> Verdict {
+  spec shelf_life = records.customers.min_shelf_life_of(query.order.customer)
 
   // Only `verdict.judge` can clear a carton, and it's given this customer's shelf life and this
   // request's delivery date.
   claim if result is not :hold(_) {
-    shelf_life is not none and barcode.parse(records.fields, scan.barcode, today) succeeds
+    shelf_life is not none and barcode.parse(records.fields, query.barcode, today) succeeds
   }
 
   // Whenever the customer is known and the barcode can be read, its verdict stands.
   claim if shelf_life is some(days)
-      and barcode.parse(records.fields, scan.barcode, today) returns scanned {
+      and barcode.parse(records.fields, query.barcode, today) returns scanned {
     result == verdict.judge(records.stock, scanned, Criteria {
       recalls: records.recalls,
       today,
       min_shelf_life: days,
-      delivery: scan.delivery,
+      delivery: query.order.delivery,
     })
   }
 
   min_shelf_life =
-    records.customers.min_shelf_life_of(scan.customer) else return :hold(:unknown_customer)
-  scanned = barcode.parse(records.fields, scan.barcode, today) catch e {
+    records.customers.min_shelf_life_of(query.order.customer) else return :hold(:unknown_customer)
+  scanned = barcode.parse(records.fields, query.barcode, today) catch e {
     return :hold(:unreadable(e))
   }
 
@@ -70,35 +70,35 @@ fn judge_scan(records: Records, scan: Scan, today: time.Date) -> Verdict {
     recalls: records.recalls,
     today,
     min_shelf_life,
-    delivery: scan.delivery,
+    delivery: query.order.delivery,
   })
 }
 
 fn answer(edit folder: RecordFolder, request: Request) -> Text {
   // The files and then the clock are read for each scan, since loading can last past midnight.
-  claim if request.scan is not none {
+  claim if request.query is not none {
     any RecordFolder.refresh(refreshed) returned _ { identical(refreshed, folder) }
   }
 
   claim before Clock.now() { RecordFolder.refresh returned _ }
 
-  // The reply has this request's tag, and the verdict on its scan by those files on that day.
-  claim match (request.scan, folder.records()) {
+  // The reply has this request's tag, and the verdict on its carton by those files on that day.
+  claim match (request.query, folder.records()) {
     (none, _) => result == protocol.reply(request.tag, :hold(:bad_request))
     (_, none) => result == protocol.reply(request.tag, :hold(:records_unavailable))
-    (some(scan), some(records)) => any Clock.now() returned now {
+    (some(query), some(records)) => any Clock.now() returned now {
       result == protocol.reply(
         request.tag,
-        judge_scan(records, scan, morocco.to_local(now).date),
-        scan.place,
+        judge_query(records, query, morocco.to_local(now).date),
+        query.verb,
       )
     }
   }
 
-  scan = request.scan else return protocol.reply(request.tag, :hold(:bad_request))
+  query = request.query else return protocol.reply(request.tag, :hold(:bad_request))
   folder.refresh()
   records = folder.records() else return protocol.reply(request.tag, :hold(:records_unavailable))
-  protocol.reply(request.tag, judge_scan(records, scan, date_in_morocco(Clock.now())), scan.place)
+  protocol.reply(request.tag, judge_query(records, query, date_in_morocco(Clock.now())), query.verb)
 }
 
 // A reply can be many times the size of its request. If any sender got one, a forged address could

@@ -18,45 +18,52 @@ pub type Word = Text where 1 <= it.size <= max_word_size and it.bytes.all(byte =
 // The scanner's name for one request. The reply repeats it, since replies can arrive late or twice.
 pub type Tag = Word
 
-// A LIST has a place, and a SCAN has none.
-pub data Scan {
-  customer: CustomerNumber,
-  barcode: List<u8>,
-  place: Word? = none,
-  delivery: time.Date? = none,
-}
+// A LIST's place says which page it wants.
+pub type Verb = scan | list(place: Word)
 
-// `scan` is none if what follows the tag is malformed.
-pub data Request { tag: Tag, scan: Scan? }
+// Who the carton is for, and when it's due.
+pub data Order { customer: CustomerNumber, delivery: time.Date? = none }
 
-spec fn verb(scan: Scan) -> Str {
-  if scan.place is none { "SCAN" } else { "LIST" }
-}
+pub data Query { verb: Verb, order: Order, barcode: List<u8> }
+
+// `query` is none if what follows the tag is malformed.
+pub data Request { tag: Tag, query: Query? }
 
 // Whether `bytes` is the customer's number, followed by `@` and the delivery date if there is one.
-spec fn spells_order(bytes: [u8], customer: CustomerNumber, delivery: time.Date?) -> Bool {
-  date = delivery else return bytes.parse_digits(10) == customer
-  sign = bytes.size - 11
+spec fn spells_order(bytes: [u8], order: Order) -> Bool {
+  date = order.delivery else return bytes.parse_digits(10) == order.customer
+  sign = bytes.size - "@YYYY-MM-DD".size
   sign >= 0
-    and bytes[..sign].parse_digits(10) == customer
+    and bytes[..sign].parse_digits(10) == order.customer
     and bytes[sign] == '@'
     and bytes[sign + 1..] == time.date_text(date)
 }
 
 // Whether `bytes` is the order, any place and the barcode, with a space between each two.
-spec fn spells(bytes: [u8], scan: Scan) -> Bool {
-  rest = if scan.place is some(place) { place.bytes + [' '] + scan.barcode } else { scan.barcode }
+spec fn spells(bytes: [u8], query: Query) -> Bool {
+  rest = if query.verb is :list(place) {
+    place.bytes + [' '] + query.barcode
+  } else {
+    query.barcode
+  }
+
   space = bytes.size - rest.size - 1
   space >= 0
-    and spells_order(bytes[..space], scan.customer, scan.delivery)
+    and spells_order(bytes[..space], query.order)
     and bytes[space] == ' '
     and bytes[space + 1..] == rest
+}
+
+// Whether `line` is the whole of this request.
+spec fn spells_request(line: [u8], tag: Tag, query: Query) -> Bool {
+  word = if query.verb is :scan { "SCAN" } else { "LIST" }
+  line.strip_prefix("{word} {tag} ") is some(after_tag) and spells(after_tag, query)
 }
 
 // Returns none for a datagram that must get no reply. That includes every reply, or two servers
 // could be made to answer each other forever.
 pub fn parse_request(datagram: [u8]) -> Request? {
-  // The tag and the scan are the datagram's own.
+  // The tag and the query are the datagram's own.
   claim if result is some(request) {
     datagram.trim_end() == "SCAN {request.tag}".bytes
       or datagram.trim_end() == "LIST {request.tag}".bytes
@@ -64,15 +71,13 @@ pub fn parse_request(datagram: [u8]) -> Request? {
       or datagram.starts_with("LIST {request.tag} ")
   }
 
-  claim if result is some(request) and request.scan is some(scan) {
-    datagram.starts_with(verb(scan)) and spells(datagram.trim_end()[request.tag.size + 6..], scan)
+  claim if result is some(request) and request.query is some(query) {
+    spells_request(datagram.trim_end(), request.tag, query)
   }
 
   // Every request that's well formed is read.
   claim every request: Request {
-    if request.scan is some(scan)
-        and datagram.trim_end().strip_prefix("{verb(scan)} {request.tag} ") is some(after_tag)
-        and spells(after_tag, scan) {
+    if request.query is some(query) and spells_request(datagram.trim_end(), request.tag, query) {
       result == request
     }
   }
@@ -80,34 +85,41 @@ pub fn parse_request(datagram: [u8]) -> Request? {
   line = datagram.trim_end()
   is_list = line.starts_with("LIST ")
   (tag, rest) = (try line.strip_prefix(if is_list { "LIST " } else { "SCAN " })).cut(' ')
-  scan = if is_list { parse_list(rest else []) } else { parse_scan(rest else []) }
-  Request { tag: try Tag.of(try tag.utf8()), scan }
+  query = if is_list { parse_list(rest else []) } else { parse_scan(rest else []) }
+  Request { tag: try Tag.of(try tag.utf8()), query }
 }
 
-fn parse_scan(bytes: [u8]) -> Scan? {
-  claim every scan: Scan {
-    (result == scan) == (scan.place is none and spells(bytes, scan))
+fn parse_scan(bytes: [u8]) -> Query? {
+  claim every query: Query {
+    (result == query) == (query.verb is :scan and spells(bytes, query))
   }
 
   (order, barcode) = bytes.cut(' ')
-  (digits, date) = order.cut('@')
-  customer = try CustomerNumber.of(try digits.parse_digits(10))
-  delivery: time.Date? = if date is some(text) { try time.Date.parse(text) } else { none }
-  Scan { customer, delivery, barcode: try barcode }
+  Query { verb: :scan, order: try parse_order(order), barcode: try barcode }
 }
 
-fn parse_list(bytes: [u8]) -> Scan? {
-  claim every scan: Scan {
-    (result == scan) == (scan.place is not none and spells(bytes, scan))
+fn parse_list(bytes: [u8]) -> Query? {
+  claim every query: Query {
+    (result == query) == (query.verb is :list(_) and spells(bytes, query))
   }
 
-  Scan { customer, delivery, barcode: rest, .. } = try parse_scan(bytes)
-  (place, barcode) = rest.cut(' ')
-  Scan { customer, delivery, barcode: try barcode, place: try Word.of(try place.utf8()) }
+  (order, rest) = bytes.cut(' ')
+  (place, barcode) = (try rest).cut(' ')
+  verb = Verb.list(try Word.of(try place.utf8()))
+  Query { verb, order: try parse_order(order), barcode: try barcode }
 }
 
-// `place` is a LIST's, and only matters if the carton has to be opened.
-pub fn reply(tag: Tag, verdict: Verdict, place: Word? = none) -> Text {
+fn parse_order(bytes: [u8]) -> Order? {
+  claim every order: Order { (result == order) == spells_order(bytes, order) }
+
+  (digits, date) = bytes.cut('@')
+  customer = try CustomerNumber.of(try digits.parse_digits(10))
+  delivery: time.Date? = if date is some(text) { try time.Date.parse(text) } else { none }
+  Order { customer, delivery }
+}
+
+// `verb` only matters if the carton has to be opened.
+pub fn reply(tag: Tag, verdict: Verdict, verb: Verb = :scan) -> Text {
   // Only a carton that may ship is told to, and every reply names its scan.
   claim result.starts_with("SHIP") == (verdict is :ship)
   claim if verdict is :ship { result == "SHIP {tag}\n" }
@@ -117,26 +129,26 @@ pub fn reply(tag: Tag, verdict: Verdict, place: Word? = none) -> Text {
   claim if verdict is :hold(:unfit(fault)) { result == "HOLD {tag} {spelling(fault)}\n" }
 
   // The total is of all the packs to remove, and not just those that are listed.
-  claim if verdict is :open(opening) and place is none {
+  claim if verdict is :open(opening) and verb is :scan {
     result.starts_with("OPEN {tag} {opening.faults.count(fault => fault is not none)} ")
   }
 
   // The lines are those of the first ten packs to remove, or of all if there are fewer.
-  claim if verdict is :open(opening) and place is none {
+  claim if verdict is :open(opening) and verb is :scan {
     removals = opening.removals()
     count = min(removals.size, 10)
     result == "OPEN {tag} {removals.size} {count}\n" + removals[..count].map(removal_line).join("")
   }
 
   // A LIST is answered from this carton's own steps.
-  claim if verdict is :open(opening) and place is some(wanted) {
-    result == list_reply(tag, Unpacking.of(opening), wanted)
+  claim if verdict is :open(opening) and verb is :list(place) {
+    result == list_reply(tag, Unpacking.of(opening), place)
   }
 
   match verdict {
     :ship => "SHIP {tag}\n"
     :hold(reason) => "HOLD {tag} {reason_words(reason)}\n"
-    :open(opening) if place is some(wanted) => list_reply(tag, Unpacking.of(opening), wanted)
+    :open(opening) if verb is :list(place) => list_reply(tag, Unpacking.of(opening), place)
     :open(opening) => {
       removals = opening.removals()
       listed = removals.first_items(max_listed_packs)

@@ -1,19 +1,23 @@
 import ./helpers { case_gtin, case_row, date, pack_gtin, pack_row, stock_of, verdict_on_case }
 
+fn query_for_42(verb: Verb, barcode: Str, delivery: time.Date? = none) -> Query {
+  Query { verb, order: Order { customer: 42, delivery }, barcode: copy barcode.bytes }
+}
+
 test "a request has a tag, a customer and a barcode, and may end with a line break" {
   expect parse_request("SCAN a-1 0042 01\u{1d}x{each("", "\n", "\r\n")}")
-    == Request { tag: "a-1", scan: Scan { customer: 42, barcode: copy "01\u{1d}x".bytes } }
+    == Request { tag: "a-1", query: query_for_42(:scan, "01\u{1d}x") }
 }
 
 test "a malformed request keeps its tag" {
   rest = each("", " 42", " 42 ", " -1 01", " x 01", "  42 01", " 99999999999999999999 01")
-  expect parse_request("SCAN 7{rest}") == Request { tag: "7", scan: none }
+  expect parse_request("SCAN 7{rest}") == Request { tag: "7", query: none }
 }
 
 test "a LIST has a place before its barcode" {
   place: Word = each("start", "9-0a", "~".repeat(40))
   expect parse_request("LIST a-1 0042 {place} 01\u{1d}x y{each("", "\r\n")}")
-    == Request { tag: "a-1", scan: Scan { customer: 42, barcode: copy "01\u{1d}x y".bytes, place } }
+    == Request { tag: "a-1", query: query_for_42(:list(place), "01\u{1d}x y") }
 }
 
 test "a LIST with a bad place or no barcode keeps its tag" {
@@ -27,21 +31,21 @@ test "a LIST with a bad place or no barcode keeps its tag" {
     " 42 a\tb 01",
     " x start 01",
   )
-  expect parse_request("LIST 7{rest}") == Request { tag: "7", scan: none }
-  expect parse_request("LIST 7 42 {"x".repeat(41)} 01") == Request { tag: "7", scan: none }
+  expect parse_request("LIST 7{rest}") == Request { tag: "7", query: none }
+  expect parse_request("LIST 7 42 {"x".repeat(41)} 01") == Request { tag: "7", query: none }
 }
 
 test "a delivery date may follow the customer's number" {
   text = each("2029-12-31", "2028-02-29", "0000-01-01", "9999-12-31")
-  scan = Scan { customer: 42, delivery: date(text), barcode: copy "01".bytes }
-  expect parse_request("SCAN 7 0042@{text} 01")?.scan == scan
-  expect parse_request("LIST 7 0042@{text} start 01")?.scan == Scan { ..scan, place: "start" }
+  expect parse_request("SCAN 7 0042@{text} 01")?.query == query_for_42(:scan, "01", date(text))
+  expect parse_request("LIST 7 0042@{text} start 01")?.query
+    == query_for_42(:list("start"), "01", date(text))
 }
 
 test "an @ in a tag, a place or a barcode doesn't begin a date" {
   word: Word = "1@2029-12-31"
   expect parse_request("LIST {word} 42 {word} {word}")
-    == Request { tag: word, scan: Scan { customer: 42, barcode: copy word.bytes, place: word } }
+    == Request { tag: word, query: query_for_42(:list(word), word) }
 }
 
 test "a delivery date has to be a day on the calendar, written in full" {
@@ -67,8 +71,8 @@ test "a delivery date has to be a day on the calendar, written in full" {
     "2029-12-31@",
     "@2029-12-31",
   )
-  expect parse_request("SCAN 7 42@{text} 01") == Request { tag: "7", scan: none }
-  expect parse_request("LIST 7 42@{text} start 01") == Request { tag: "7", scan: none }
+  expect parse_request("SCAN 7 42@{text} 01") == Request { tag: "7", query: none }
+  expect parse_request("LIST 7 42@{text} start 01") == Request { tag: "7", query: none }
 }
 
 test "a datagram with no usable tag isn't a request" {
@@ -79,14 +83,14 @@ test "a datagram with no usable tag isn't a request" {
 }
 
 // Each of these packs makes the longest line that there can be. One more pack stays in the case.
-fn open_reply(tag: Tag, count: Size, place: Word? = none) -> Text {
+fn open_reply(tag: Tag, count: Size, verb: Verb = :scan) -> Text {
   code = "X".repeat(20)
   var rows: List<Text> = [case_row(code, count + 1, batch: code), pack_row("sound", code)]
   for number in 0..count {
     rows.push(pack_row(number.zero_pad(20), code, code, "2027-04-01"))
   }
 
-  reply(tag, verdict_on_case(stock_of(rows), code), place)
+  reply(tag, verdict_on_case(stock_of(rows), code), verb)
 }
 
 test "a shortened list still has the exact total" {
@@ -120,8 +124,9 @@ test "the longest reply fits in one small datagram" {
 
 test "the longest page fits too, even if each of its numbers grows to ten digits" {
   tag: Tag = "t".repeat(40)
-  place: Word = open_reply(tag, 20, "start").lines()[0].words().last() else panic("no header")
-  page = open_reply(tag, 20, place)
+  place: Word =
+    open_reply(tag, 20, :list("start")).lines()[0].words().last() else panic("no header")
+  page = open_reply(tag, 20, :list(place))
   expect page.starts_with("PAGE {tag} 0 0 20 21 9 8 17-")
 
   // The header has six numbers that can grow, and each line has one.
@@ -131,5 +136,5 @@ test "the longest page fits too, even if each of its numbers grows to ten digits
 test "a reply is never a request" (tag: Tag, reason: HoldReason) {
   expect parse_request(reply(tag, each(Verdict.ship, Verdict.hold(reason)))) is none
   expect parse_request(open_reply(tag, 1)) is none
-  expect parse_request(open_reply(tag, 1, each("start", "end"))) is none
+  expect parse_request(open_reply(tag, 1, Verb.list(each("start", "end")))) is none
 }
