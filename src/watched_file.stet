@@ -33,6 +33,7 @@ pub data Snapshot { version: Version, bytes: List<u8>? }
 
 pub type WatchedFile<T> {
   path: Path,
+  name: Text,  // the last part of `path`
   pub readonly keeps_bytes: Bool,
   pub readonly last_read: Snapshot? = none,  // none if the last read failed
   pub readonly contents: T? = none,          // none if that read or its parsing failed
@@ -43,7 +44,8 @@ pub type WatchedFile<T> {
 // A write through a memory map may leave a file's version as it was. `keeps_bytes` catches that, at
 // the cost of reading the file at every check.
 pub fn WatchedFile.new<T: Owned>(path: Path, keeps_bytes: Bool = false) -> WatchedFile<T> {
-  WatchedFile { path, keeps_bytes }
+  name = path.name() else panic("a file's path ends with its name")
+  WatchedFile { path, name: "{name}", keeps_bytes }
 }
 
 // Reads the file again if it has changed. A read that fails is tried again at the next refresh, but
@@ -112,12 +114,11 @@ fn has_bytes(path: Path, version: Version, bytes: [u8]) -> Bool fails io.Error {
   Version.of(file_details.metadata_of(file)) == version and file.read_all() == bytes
 }
 
-pub data NamedVersion { name: Text, version: Version? }
+pub data NamedVersion { name: Str, version: Version? }
 
 // The file's name in its folder, and the version that was last read.
 pub fn WatchedFile.named_version<T: Owned>(self) -> NamedVersion {
-  name = @path.name() else panic("a file's path ends with its name")
-  NamedVersion { name: "{name}", version: @last_read?.version }
+  NamedVersion { name: @name, version: @last_read?.version }
 }
 
 fn WatchedFile.log_problem<T: Owned>(edit self, problem: Str) {
