@@ -26,7 +26,9 @@ pub fn Opening.new(carton: Carton, take faults: List<Fault?>) -> Opening {
 }
 
 // A pack that has to come out of the carton.
-pub data Removal { pack: read Entry, fault: Fault }
+pub type Removal { pub readonly pack: read Entry, pub readonly fault: Fault }
+  // The scanned carton is never one of the packs to remove.
+  claim @pack.inside is not none
 
 // Where the packs with this fault are, among the carton's first `count` items.
 spec fn Opening.positions_of(self, fault: Fault, count: Int) -> [Int] {
@@ -60,9 +62,6 @@ pub fn Opening.removals(self) -> List<Removal> {
       result[earlier].fault.severity >= result[later].fault.severity
     }
   }
-
-  // The scanned carton is never one of the packs to remove.
-  claim every removal in result { removal.pack.inside is not none }
 
   var removals = List<Removal>()
   @add_removals(edit removals, :recalled)

@@ -201,7 +201,5 @@ fn removal_line(removal: Removal) -> Text {
     and result
       == "{spelling(removal.fault)} {pack.id.product} {pack.id.serial} {pack.batch} {pack.expiry} {around.product} {around.serial}\n"
 
-  label = removal.pack.label
-  case_id = removal.pack.inside else panic("a pack that's removed is in a case")
-  "{removal.fault.word} {label.id} {label.batch} {label.expiry} {case_id}\n"
+  removal.pack.line(removal.fault.word)
 }

@@ -8,6 +8,13 @@ import ./label { Code, Id, Label, Product }
 // which is 0 for a pack.
 pub data Entry { label: Label, holds: Size, inside: Id? }
 
+// A line of a reply, which has `start`, the item's own label, and the case that it's directly in.
+pub fn Entry.line(self, start: Str) -> Text {
+  Label { id, batch, expiry } = @label
+  around = if @inside is some(case_id) { "{case_id.product} {case_id.serial}" } else { "- -" }
+  "{start} {id.product} {id.serial} {batch} {expiry} {around}\n"
+}
+
 // An entry in its Carton. `parent` is the position there of the case around it, and
 // `recorded_inside` counts the items that have this one as their parent.
 pub data Item { entry: Entry, parent: Size, recorded_inside: Size = 0 }

@@ -31,9 +31,7 @@ pub fn Step.line(self) -> Text {
     :remove(fault) => fault.word
   }
 
-  label = @entry.label
-  around = if @entry.inside is some(case_id) { "{case_id}" } else { "- -" }
-  "{word} {@packs} {label.id} {label.batch} {label.expiry} {around}\n"
+  @entry.line("{word} {@packs}")
 }
 
 // Counts the packs that an item is or contains, by what becomes of them.
