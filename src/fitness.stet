@@ -4,11 +4,15 @@ import ./customers { Days }
 import ./label { Label }
 import ./recalls { Recalls }
 
-pub table Fault | word: Str     | severity: Int {
-  short_dated   | "short-dated" | 1
-  expired       | "expired"     | 2
-  recalled      | "recalled"    | 3
+// The rows are in order, with the worst first.
+pub table Fault | word: Str {
+  recalled      | "recalled"
+  expired       | "expired"
+  short_dated   | "short-dated"
 }
+
+// A worse fault has a lower rank, and is listed sooner.
+pub fn Fault.rank(self) -> Int { Int(self) }
 
 pub spec fn spelling(fault: Fault) -> Str {
   match fault {
@@ -72,5 +76,6 @@ pub fn worse(first: Fault?, second: Fault?) -> Fault? {
     (result == :expired) == (first == :expired or second == :expired)
   }
 
-  if (first?.severity else 0) >= (second?.severity else 0) { first } else { second }
+  one = first else return second
+  if second is some(other) and other.rank() < one.rank() { second } else { first }
 }

@@ -58,15 +58,12 @@ pub fn Opening.removals(self) -> List<Removal> {
 
   // However the list is shortened, no pack is shown in place of one with a worse fault.
   claim every later in 0..result.size {
-    every earlier in 0..later {
-      result[earlier].fault.severity >= result[later].fault.severity
-    }
+    every earlier in 0..later { result[earlier].fault.rank() <= result[later].fault.rank() }
   }
 
   var removals = List<Removal>()
-  @add_removals(edit removals, :recalled)
-  @add_removals(edit removals, :expired)
-  @add_removals(edit removals, :short_dated)
+  for fault in Fault.all { @add_removals(edit removals, fault) }
+
   removals
 }
 

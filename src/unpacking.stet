@@ -96,9 +96,21 @@ fn Tally.action(self) -> Action {
   }
 }
 
-// Among the items in one case, the lowest rank comes first.
+fn Tally.count_of(self, fault: Fault) -> Size {
+  match fault {
+    :recalled => @recalled
+    :expired => @expired
+    :short_dated => @short_dated
+  }
+}
+
+// The rank of the worst fault among the packs. If they have none, it's after every fault's.
 fn Tally.rank(self) -> Int {
-  if @recalled > 0 { 0 } else if @expired > 0 { 1 } else { 2 }
+  for fault in Fault.all {
+    if @count_of(fault) > 0 { return fault.rank() }
+  }
+
+  Fault.all.size
 }
 
 spec fn has_pack_with(opening: Opening, outer: Int, fault: Fault?) -> Bool {
@@ -153,9 +165,11 @@ spec fn may_follow(carton: Carton, previous: Int, position: Int) -> Bool {
   0 < position < carton.items.size and carton.is_within(previous, carton.items[position].parent)
 }
 
-spec fn worst_severity(opening: Opening, outer: Int) -> Int {
-  if has_pack_with(opening, outer, :recalled) { return 3 }
-  if has_pack_with(opening, outer, :expired) { 2 } else { 1 }
+// The claims spell out the order of faults for themselves, so that they check the table's.
+spec fn worst_rank(opening: Opening, outer: Int) -> Int {
+  if has_pack_with(opening, outer, :recalled) { return 0 }
+  if has_pack_with(opening, outer, :expired) { return 1 }
+  if has_pack_with(opening, outer, :short_dated) { 2 } else { 3 }
 }
 
 // Whether `first` may come before `second`, as far as the order within one case goes.
@@ -165,8 +179,8 @@ spec fn is_in_order(opening: Opening, first: Int, second: Int) -> Bool {
       and 0 < second < items.size
       and items[first].parent == items[second].parent {
     (one, other) = (items[first].entry.label.id, items[second].entry.label.id)
-    if worst_severity(opening, first) != worst_severity(opening, second) {
-      worst_severity(opening, first) > worst_severity(opening, second)
+    if worst_rank(opening, first) != worst_rank(opening, second) {
+      worst_rank(opening, first) < worst_rank(opening, second)
     } else if one.product != other.product {
       one.product < other.product
     } else {
@@ -345,9 +359,10 @@ fn sort_worst_first(edit positions: List<Size>, opening: Opening, tallies: [Tall
   claim every at in positions { (old positions).has(at) }
   claim every at in old positions { positions.has(at) }
 
-  prove every at, tally in tallies { tally.rank() == 3 - worst_severity(opening, at) } by {
+  prove every at, tally in tallies { tally.rank() == worst_rank(opening, at) } by {
     counted_if_there(opening, at, :recalled)
     counted_if_there(opening, at, :expired)
+    counted_if_there(opening, at, :short_dated)
   }
 
   positions.sort_by(at => {

@@ -24,7 +24,7 @@ fn outcome(
     :hold(reason) => :hold(reason)
     :open(opening) => {
       removals = opening.removals()
-      expect removals.map(removal => -removal.fault.severity).is_sorted()
+      expect removals.map(removal => removal.fault.rank()).is_sorted()
       :open(removals.map(removal => "{removal.pack.label.id.serial} {removal.fault.word}").sorted())
     }
   }
