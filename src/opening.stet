@@ -2,8 +2,8 @@
 import ./fitness { Fault }
 import ./stock { Carton, Entry }
 
-// `faults` has a place for each of the carton's items, and a fault for each pack that must come
-// out.
+// `faults` has an element for each of the carton's items, which is none unless that's a pack that
+// must come out.
 pub type Opening { pub readonly carton: read Carton, pub readonly faults: List<Fault?> }
   claim is_opening(@carton, @faults)
 

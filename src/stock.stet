@@ -50,33 +50,33 @@ pub spec fn Carton.is_within(self, position: Int, outer: Int) -> Bool {
   position == outer or (0 < position < @items.size and @is_within(@items[position].parent, outer))
 }
 
-data Place { carton: Size, position: Size }
+data Location { carton: Size, position: Size }
 
-pub type Stock { cartons: List<Carton> = [], places: Map<Id, Place> = Map() }
-  // `places` has every item, and nothing else.
-  claim every id, place in @places {
-    place.carton < @cartons.size
-      and place.position < @cartons[place.carton].items.size
-      and @cartons[place.carton].items[place.position].entry.label.id == id
+pub type Stock { cartons: List<Carton> = [], locations: Map<Id, Location> = Map() }
+  // `locations` has every item, and nothing else.
+  claim every id, location in @locations {
+    location.carton < @cartons.size
+      and location.position < @cartons[location.carton].items.size
+      and @cartons[location.carton].items[location.position].entry.label.id == id
   }
   claim every number, carton in @cartons {
     every position, item in carton.items {
-      @places.get(item.entry.label.id) == Place { carton: number, position }
+      @locations.get(item.entry.label.id) == Location { carton: number, position }
     }
   }
 
 pub fn Stock.entry(self, id: Id) -> read Entry? {
   from self
 
-  place = try @places.get(id)
-  @cartons[place.carton].items[place.position].entry
+  location = try @locations.get(id)
+  @cartons[location.carton].items[location.position].entry
 }
 
 // Returns the outermost carton that `id` is part of, which may be itself.
 pub fn Stock.carton_of(self, id: Id) -> read Carton? {
   from self
 
-  @cartons[(try @places.get(id)).carton]
+  @cartons[(try @locations.get(id)).carton]
 }
 
 // Whether each of `ids` is recorded as directly inside the one before it.
@@ -98,7 +98,7 @@ pub proof fn Stock.nested_in_one_carton(self, ids: [Id], at: Int) {
 
 proof fn Stock.same_carton(self, ids: [Id], at: Int) {
   require @is_nested(ids), 0 <= at < ids.size
-  claim @places.get(ids[at])?.carton == @places.get(ids[0])?.carton
+  claim @locations.get(ids[at])?.carton == @locations.get(ids[0])?.carton
   decreases at
 
   if at > 0 { @same_carton(ids, at - 1) }
@@ -128,13 +128,13 @@ fn Stock.add(edit self, entry: Entry) fails StockError {
   }
 
   id = entry.label.id
-  if @places.has(id) { fail :repeated(id) }
+  if @locations.has(id) { fail :repeated(id) }
   if entry.inside is some(case_id) {
-    Place { carton, position } = @places.get(case_id) else fail :no_such_case(case_id)
-    @places[id] = Place { carton, position: @cartons[carton].items.size }
+    Location { carton, position } = @locations.get(case_id) else fail :no_such_case(case_id)
+    @locations[id] = Location { carton, position: @cartons[carton].items.size }
     @cartons[carton].add(entry, position)
   } else {
-    @places[id] = Place { carton: @cartons.size, position: 0 }
+    @locations[id] = Location { carton: @cartons.size, position: 0 }
     @cartons.push(Carton.new(entry))
   }
 }
@@ -196,11 +196,15 @@ fn missing_rows(stock: Stock, entries: [Entry], rows: Map<Id, Size>, first: Size
   }
 
   claim if succeeds {
-    if result.is_empty() { stock.places.has(entries[first].label.id) } else { result[0] == first }
+    if result.is_empty() {
+      stock.locations.has(entries[first].label.id)
+    } else {
+      result[0] == first
+    }
   }
 
   var missing = List<Size>(), row = first
-  while not stock.places.has(entries[row].label.id) {
+  while not stock.locations.has(entries[row].label.id) {
     if missing.size == entries.size { fail :inside_itself(entries[row].label.id) }
     missing.push(row)
     case_id = entries[row].inside else break

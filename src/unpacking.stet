@@ -7,8 +7,8 @@ import ./stock { Carton, Entry }
 
 pub type Action = open | remove(Fault)
 
-// `packs` is how many must come out with the item or from it. `position` is its place in the
-// carton.
+// `packs` is how many must come out with the item or from it. `position` is its index among the
+// carton's items.
 pub data Step { action: Action, packs: Size, entry: read Entry, position: Size }
 
 // A line has the action, the count of packs, the item's own label, and the case that it's directly
