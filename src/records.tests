@@ -5,6 +5,7 @@ import system { FakeDisk }
 import tasks
 import ./helpers { date, fields_csv, pack_gtin, pack_id, pack_row, stock_header }
 import ./label { Code, Label }
+import ./watched_file { Version }
 
 with Fs, Disk, FileInfo, FileControl = FakeDisk.new()
 
@@ -276,9 +277,7 @@ fn recalled_batches(edit folder: RecordFolder) -> List<Code>? {
   })
 }
 
-fn version_at(name: Path) -> watched_file.Version? {
-  watched_file.Version.of(try file_details.metadata(name, follow: true))
-}
+fn version_at(name: Path) -> Version? { Version.of(try file_details.metadata(name, follow: true)) }
 
 test "the recalls in use are those in the file's bytes, even if nothing else about it changes" {
   write_export(:first, "records")
