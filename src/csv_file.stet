@@ -9,6 +9,22 @@ const with_repeats = csv.Options {
 
 // Columns that `T` doesn't use are ignored, even if they share a name.
 pub fn decode<T: csv.Csv + Owned>(text: Str) -> List<T> {
+  // If the library reads the file as it is, these are its rows, with none added, lost or changed.
+  claim if csv.decode<T>(text, ',') returns rows { succeeds and identical(result, rows) }
+
+  // Otherwise they're the library's too, and all that it's asked to overlook is a repeated name.
+  // The options are spelled out here, so that a slip in `with_repeats` shows.
+  claim if succeeds and csv.decode<T>(text, ',') fails _ {
+    options = csv.Options {
+      header_rules: csv.HeaderRules { duplicate_names: :first },
+      max_row_bytes: system.no_limit,
+    }
+
+    csv.decode<T>(text, ',') fails csv.ParseError { kind: :duplicate_column, .. }
+      and csv.decode_with<T>(text, options) returns rows
+      and identical(result, rows)
+  }
+
   // decode_with is slower, so it's only for the files that need it.
   csv.decode<T>(text, ',') catch csv.ParseError { kind: :duplicate_column, line } {
     if repeats_any(text, csv.column_names<T>()) {
