@@ -28,13 +28,11 @@ There are none.
 - A customer number's leading zeros don't matter.
 - Neither a tag nor a place can have a control character.
 - A place isn't tied to the scanner or the customer that it was given for.
-- The server only reads the records, and nothing that arrives over UDP changes them. So a carton can be cleared again until it's taken out of the stock record.
+- Nothing that arrives over UDP changes a record, so a carton can be cleared again until it's taken out of the stock record.
 
 **What's in the files**
-- One bad row makes its whole file unusable. That includes a repeated customer or serial number, a case that isn't listed, and a case that's inside itself.
-- A recall's batch can't be `NULL` in mixed case either, such as `Null`.
 - A carriage return by itself in a cell of recalls.csv counts as a line break.
-- An end row's cells may be quoted, and a line inside a quoted cell is never an end row. A record that begins with `END OF FILE` and has other cells is an ordinary row.
+- An end row's cells may be quoted, and a line inside a quoted cell is never an end row. A row that begins with `END OF FILE` and has more in it is an ordinary row.
 - A line of only commas or spaces isn't blank, so it can't follow the end row.
 
 **Files that change**
