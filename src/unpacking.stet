@@ -106,6 +106,12 @@ fn Tally.count_of(self, fault: Fault) -> Size {
 
 // The rank of the worst fault among the packs. If they have none, it's after every fault's.
 fn Tally.rank(self) -> Int {
+  claim every fault: Fault {
+    if @count_of(fault) > 0 { result <= fault.rank() } else { result != fault.rank() }
+  }
+
+  claim 0 <= result <= Fault.all.size
+
   for fault in Fault.all {
     if @count_of(fault) > 0 { return fault.rank() }
   }
